@@ -1,0 +1,53 @@
+// What the server remembers, and how repeated and reordered reports change it.
+import ./load { LoadId, Report }
+
+// Advice that names this many loads still fits in one datagram.
+pub const max_loads = 500
+
+// How far a sender's clock may run ahead of the server's.
+const max_clock_lead = 5s
+
+pub type Convoy { pub readonly reports: Map<LoadId, Report> = Map() }
+  claim @reports.size <= max_loads
+  // Each report is under its own load's id, so no load has two.
+  claim every id, report in @reports { report.load == id }
+
+pub fn Convoy.new() -> Convoy { Convoy {} }
+
+pub type Receipt = recorded | duplicate | superseded
+
+pub table Refusal | message: Str {
+  future_dated    | "The report is dated in the future. Check the clocks."
+  conflict        | "A different report has the same time. Send this one again with a new time."
+  full            | "The server is tracking too many loads."
+}
+
+// Keeps a truck's report, if it's the newest for its load.
+pub fn Convoy.record_load(edit self, report: Report, now: Moment) -> Receipt fails Refusal {
+  claim if succeeds and result is :recorded {
+    @reports.get(report.load) == report
+  } else {
+    identical(self, old self)
+  }
+
+  // No report is lost, except to a newer one for the same load.
+  claim every id, held in old @reports {
+    @reports.get(id) == held or (id == report.load and report.at > held.at)
+  }
+
+  claim every id, _ in @reports { id == report.load or (old @reports).has(id) }
+
+  // Such a report would outrank every honest one that followed it.
+  if report.at - now > max_clock_lead { fail :future_dated }
+
+  if @reports.get(report.load) is some(held) {
+    if report == held { return :duplicate }
+    if report.at < held.at { return :superseded }
+    if report.at == held.at { fail :conflict }
+  } else if @reports.size >= max_loads {
+    fail :full
+  }
+
+  @reports[report.load] = report
+  :recorded
+}

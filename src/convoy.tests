@@ -1,0 +1,29 @@
+import ./samples { noon }
+
+test "only a newer report replaces a load's report" {
+  var convoy = Convoy()
+  first = samples.report("A", noon - 20s)
+  second = samples.report("A", noon - 10s)
+  expect convoy.record_load(first, noon) == :recorded
+  expect convoy.record_load(first, noon) == :duplicate
+  expect convoy.record_load(second, noon) == :recorded
+  expect convoy.record_load(first, noon) == :superseded
+  expect convoy.record_load(Report { ..second, kg: 1 }, noon) fails :conflict
+  expect convoy.reports.values() == [second]
+}
+
+test "a report from the future can't shut out later ones" {
+  var convoy = Convoy()
+  expect convoy.record_load(samples.report("A", noon + 5001ms), noon) fails :future_dated
+  expect convoy.record_load(samples.report("A", noon + 5s), noon) == :recorded
+}
+
+test "a full convoy refuses new loads, and still updates the ones it has" {
+  var convoy = Convoy()
+  for n in 0..max_loads {
+    expect convoy.record_load(samples.report("L{n}"), noon) == :recorded
+  }
+
+  expect convoy.record_load(samples.report("extra"), noon) fails :full
+  expect convoy.record_load(samples.report("L0", noon + 1s), noon + 1s) == :recorded
+}

@@ -1,0 +1,45 @@
+// pacer --listen HOST:PORT
+//
+// A UDP server that turns truck reports into speed advice for an asphalt paver.
+must not panic
+
+import cli
+import io
+import net
+import serving
+import tasks
+import ./convoy { Convoy }
+import ./protocol
+
+data Options is cli.Cli {
+  listen: net.Address,  // where the trucks and the paver send their datagrams
+}
+
+// One task owns the convoy and answers each datagram in turn, since no answer waits for anything.
+// Returns true if it was canceled, and false if the socket failed.
+fn serve(socket: net.Socket) -> Bool {
+  var convoy = Convoy()
+  loop {
+    var datagram = List<u8>()
+    match Udp.receive(socket, edit datagram, protocol.max_request_bytes) {
+      :ok(_, sender) => {
+        reply = protocol.answer(edit convoy, datagram, Clock.now()) else continue
+
+        // Any reply may be lost, so a sender that hears nothing sends its datagram again.
+        if Udp.reply(socket, sender, reply) is :refused { Log.line("a reply couldn't be sent") }
+      }
+      :refused | :timed_out => {}
+      :closed | :canceled | :malformed => return tasks.is_canceled()
+    }
+  }
+}
+
+// The exit code is 2 for a bad option, and 1 for any other failure.
+fn main() -> u8 {
+  Options { listen: address } = cli.read<Options>("pacer") catch e { return cli.report(e) }
+  _serving = serving.begin()
+  socket = net.listen_udp(address.host, address.port)
+  Console.line("listening on {address}")
+  was_told_to_stop = tasks.cancel_when(() => serve(socket), () => { _ = Signal.wait_for_term() })
+  if was_told_to_stop { 0 } else { io.report(1, "pacer: the socket failed") }
+}

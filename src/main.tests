@@ -1,0 +1,58 @@
+// These tests run the real main on a simulated network and clock.
+import json
+import tasks
+import server/scenarios { checkpoint, send_sigterm, udp_connect_to, write_bytes }
+
+with scenarios
+
+fn with_server(scenario: fn()) {
+  scenarios.run(main, settings: ["--listen", "127.0.0.1:8090"], scenario)
+}
+
+// Sends a datagram, and returns the reply, which is empty if none came.
+fn send(client: Str, datagram: Str) -> Text {
+  udp_connect_to(client, 8090)
+  write_bytes(client, datagram, 100ms).bytes().utf8_lossy()
+}
+
+fn field(reply: Str, name: Str) -> Text { json.parse(reply).at(name).text() }
+
+// A report of 20 tonnes, dated now.
+fn load_report(id: Str, due_in: Duration, celsius: Int = 150) -> Text {
+  now = Clock.now()
+  json.object()
+    .put("type", "load")
+    .put("load", id)
+    .put("at", "{now}")
+    .put("kg", 20_000)
+    .put("celsius", celsius)
+    .put("arrival", "{now + due_in}")
+    .finish()
+}
+
+test "copies of a report that arrive at once are recorded once" {
+  with_server(() => {
+    report = load_report("A", 10m)
+    replies = simulate(only: [], () => tasks.map_index(3, n => send("radio-{n}", report)))
+    expect replies.map(reply => field(reply, "status")).sorted()
+      == ["duplicate", "duplicate", "recorded"]
+  })
+}
+
+test "noise and oversized datagrams are ignored" {
+  with_server(() => {
+    report = load_report("A", 10m)
+    expect send("truck", "hello") == ""
+    expect send("truck", report.pad_end(8193)) == ""
+    expect field(send("truck", report.pad_end(8192)), "status") == "recorded"
+  })
+}
+
+test "the server stops promptly when it's told to" {
+  with_server(() => {
+    expect field(send("truck", load_report("A", 10m)), "status") == "recorded"
+    since = checkpoint()
+    send_sigterm()
+    expect since.exit_codes() == [0] and checkpoint().at - since.at < 1000
+  })
+}
