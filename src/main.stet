@@ -1,4 +1,4 @@
-// pacer --listen HOST:PORT
+// pacer --listen HOST:PORT --config FILE
 //
 // A UDP server that turns truck reports into speed advice for an asphalt paver.
 must not panic
@@ -7,12 +7,15 @@ import cli
 import io
 import net
 import serving
+import settings
 import tasks
+import ./config { Config }
 import ./convoy { Convoy }
 import ./protocol
 
 data Options is cli.Cli {
   listen: net.Address,  // where the trucks and the paver send their datagrams
+  config: cli.File,     // the crew's settings for this job, in JSON
 }
 
 // One task owns the convoy and answers each datagram in turn, since no answer waits for anything.
@@ -34,9 +37,13 @@ fn serve(socket: net.Socket) -> Bool {
   }
 }
 
-// The exit code is 2 for a bad option, and 1 for any other failure.
+// The exit code is 2 for a bad option or config, and 1 for any other failure.
 fn main() -> u8 {
-  Options { listen: address } = cli.read<Options>("pacer") catch e { return cli.report(e) }
+  Options { listen: address, config: file } = cli.read<Options>("pacer") catch e {
+    return cli.report(e)
+  }
+
+  _config = settings.json_file<Config>(file.path())
   _serving = serving.begin()
   socket = net.listen_udp(address.host, address.port)
   Console.line("listening on {address}")

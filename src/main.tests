@@ -2,11 +2,17 @@
 import json
 import tasks
 import server/scenarios { checkpoint, send_sigterm, udp_connect_to, write_bytes }
+import ./samples
 
 with scenarios
 
 fn with_server(scenario: fn()) {
-  scenarios.run(main, settings: ["--listen", "127.0.0.1:8090"], scenario)
+  scenarios.run(
+    main,
+    settings: ["--listen", "127.0.0.1:8090", "--config", "job.json"],
+    files: [("job.json", samples.config_json.utf8_lossy())],
+    scenario,
+  )
 }
 
 // Sends a datagram, and returns the reply, which is empty if none came.

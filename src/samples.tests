@@ -1,6 +1,8 @@
 // Values that several modules' tests start from.
 import ./load { LoadId, Report }
 
+pub const config_json: [u8] = embed "../job.example.json"
+
 pub const noon = Moment.from_seconds(1_799_236_800)  // 2027-01-06T12:00:00Z
 
 // A report of 20 tonnes at 150 degrees, due at ten past noon.

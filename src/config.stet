@@ -1,0 +1,23 @@
+// What the crew sets for a job.
+import json { Json }
+import ./cooling
+import ./load { Celsius }
+
+pub type MetresPerMinute = Decimal(2)
+pub type Speed = MetresPerMinute where 0.01 <= it <= 100
+pub type KgPerMetre = Decimal(1)
+pub type Usage = KgPerMetre where 0.1 <= it <= 100_000
+pub type ReserveKg = Int where 1 <= it <= 100_000
+pub type StaleSeconds = Int where 1 <= it <= 3600
+
+pub data Config is Json {
+  kg_per_m: Usage,
+  min_m_per_min: Speed,
+  max_m_per_min: Speed,
+  cooling: cooling.Table,
+  min_celsius: Celsius,
+  reserve_kg: ReserveKg = 2000,
+  stale_after_s: StaleSeconds = 120,
+} where min_m_per_min <= max_m_per_min, "min_m_per_min can't be more than max_m_per_min"
+
+pub fn Config.stale_after(self) -> Duration { Duration.from_seconds(@stale_after_s) }

@@ -1,0 +1,63 @@
+// How much heat a load loses as time passes.
+import json { Json }
+import ./load { Celsius }
+
+pub const max_minutes = 24 * 60
+const micros_per_minute = 60_000_000
+
+pub type Minutes = Int where 0 <= it <= max_minutes
+
+// After this many minutes, a load has lost this many degrees in all.
+pub data Row is Json { minutes: Minutes, celsius_lost: Celsius }
+
+const start = Row { minutes: 0, celsius_lost: 0 }
+
+pub type Table = List<Row>
+  where it.size >= 2 and it[0] == start and is_rising(it),
+    "must begin with no loss at 0 minutes, and go on to later times with losses that never fall"
+
+fn is_rising(rows: [Row]) -> Bool {
+  every i in 1..rows.size {
+    rows[i - 1].minutes < rows[i].minutes and rows[i - 1].celsius_lost <= rows[i].celsius_lost
+  }
+}
+
+pub fn Row.micros(self) -> Int { @minutes * micros_per_minute }
+
+// Returns none past the table's last row, where it says nothing.
+pub fn loss(rows: Table, elapsed: Duration) -> Celsius? {
+  require elapsed >= 0s
+  claim (result is none) == every row in rows { row.micros() < elapsed.micros() }
+  claim if result is some(lost) {
+    any i in 1..rows.size { is_on_line(rows[i - 1], rows[i], elapsed.micros(), lost) }
+  }
+
+  micros = elapsed.micros()
+  for i in 1..rows.size {
+    invariant rows[i - 1].micros() <= micros
+
+    if micros <= rows[i].micros() { return interpolate(rows[i - 1], rows[i], micros) }
+  }
+
+  none
+}
+
+// At this time, `lost` is on the straight line between two rows, or under a tenth of a degree
+// above.
+spec fn is_on_line(from: Row, to: Row, micros: Int, lost: Celsius) -> Bool {
+  span = to.micros() - from.micros()
+  exact = from.celsius_lost.units * (to.micros() - micros)
+    + to.celsius_lost.units * (micros - from.micros())
+  from.micros() <= micros <= to.micros() and (lost.units - 1) * span < exact <= lost.units * span
+}
+
+// Rounds the loss up, so that rounding never makes cold mix usable.
+fn interpolate(from: Row, to: Row, micros: Int) -> Celsius {
+  require from.minutes < to.minutes, from.celsius_lost <= to.celsius_lost
+  require from.micros() <= micros <= to.micros()
+  claim is_on_line(from, to, micros, result)
+
+  rise = to.celsius_lost.units - from.celsius_lost.units
+  extra = (rise * (micros - from.micros())).ceil_div(to.micros() - from.micros())
+  load.Degrees.units(from.celsius_lost.units + extra)
+}
