@@ -1,11 +1,9 @@
 // What the server remembers, and how repeated and reordered reports change it.
 import ./load { LoadId, Report }
+import ./screening
 
 // Advice that names this many loads still fits in one datagram.
 pub const max_loads = 500
-
-// How far a sender's clock may run ahead of the server's.
-const max_clock_lead = 5s
 
 pub type Convoy { pub readonly reports: Map<LoadId, Report> = Map() }
   claim @reports.size <= max_loads
@@ -38,7 +36,7 @@ pub fn Convoy.record_load(edit self, report: Report, now: Moment) -> Receipt fai
   claim every id, _ in @reports { id == report.load or (old @reports).has(id) }
 
   // Such a report would outrank every honest one that followed it.
-  if report.at - now > max_clock_lead { fail :future_dated }
+  if screening.is_future_dated(report.at, now) { fail :future_dated }
 
   if @reports.get(report.load) is some(held) {
     if report == held { return :duplicate }

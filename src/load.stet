@@ -19,3 +19,6 @@ pub data Report is Json {
   celsius: Celsius,
   arrival: Moment,
 }
+
+// Whether the truck had already reached the paver when it made this report.
+pub fn Report.is_waiting(self) -> Bool { @arrival <= @at }

@@ -1,7 +1,15 @@
 // Values that several modules' tests start from.
+import json
+import ./config { Config }
 import ./load { LoadId, Report }
 
 pub const config_json: [u8] = embed "../job.example.json"
+
+// 400 kg a metre at 1 to 10 metres a minute, with a reserve of 2 tonnes and a minimum of 130
+// degrees.
+pub fn job() -> Config {
+  json.decode<Config>(config_json) catch _ { panic("the example is valid") }
+}
 
 pub const noon = Moment.from_seconds(1_799_236_800)  // 2027-01-06T12:00:00Z
 

@@ -1,0 +1,48 @@
+// Decides whether a load counts.
+import ./config { Config }
+import ./cooling
+import ./load { Report }
+
+// How far a sender's clock may run ahead of the server's.
+const max_clock_lead = 5s
+
+pub type Exclusion = stale | future_dated | overdue | past_cooling_table | too_cold
+
+pub fn is_stale(config: Config, at: Moment, now: Moment) -> Bool { now - at > config.stale_after() }
+
+pub fn is_future_dated(at: Moment, now: Moment) -> Bool { at - now > max_clock_lead }
+
+// Returns the first reason why this load doesn't count, or none if it does.
+pub fn exclusion(config: Config, report: Report, now: Moment) -> Exclusion? {
+  claim (result is none) == is_usable(config, report, now)
+  claim if result is some(reason) { applies(reason, config, report, now) }
+
+  if is_stale(config, report.at, now) { return :stale }
+
+  // Such a report is refused as it comes in, but the server's clock may have been set back since.
+  if is_future_dated(report.at, now) { return :future_dated }
+
+  if not report.is_waiting() and report.arrival <= now { return :overdue }
+
+  // A load that is waiting at the paver goes on cooling.
+  available_at = max(report.arrival, max(now, report.at))
+  lost = cooling.loss(config.cooling, available_at - report.at) else return :past_cooling_table
+  if report.celsius - lost < config.min_celsius { :too_cold } else { none }
+}
+
+// What each reason means.
+pub spec fn applies(reason: Exclusion, config: Config, report: Report, now: Moment) -> Bool {
+  age = now.micros() - report.at.micros()
+  lost = cooling.loss(config.cooling, max(0s, max(report.arrival - report.at, now - report.at)))
+  match reason {
+    :stale => age > config.stale_after_s * 1_000_000
+    :future_dated => age < -5_000_000
+    :overdue => report.at < report.arrival <= now
+    :past_cooling_table => lost is none
+    :too_cold => lost is some(degrees) and report.celsius < config.min_celsius + degrees
+  }
+}
+
+pub spec fn is_usable(config: Config, report: Report, now: Moment) -> Bool {
+  every reason: Exclusion { not applies(reason, config, report, now) }
+}

@@ -1,0 +1,39 @@
+import ./samples { job, noon }
+
+fn verdict(report: Report, now: Moment = noon) -> Exclusion? { exclusion(job(), report, now) }
+
+test "a report counts until it's older than the limit" {
+  expect verdict(samples.report("A"), noon + 2m) is none
+  expect verdict(samples.report("A"), noon + 2m + 1us) == :stale
+}
+
+test "mix is judged by its temperature on arrival" {
+  expect verdict(Report { ..samples.report("A"), celsius: 138 }) is none
+  expect verdict(Report { ..samples.report("A"), celsius: 137.9 }) == :too_cold
+}
+
+test "cooling is counted from the report, and not from the question" {
+  expect verdict(Report { ..samples.report("A"), celsius: 137.9 }, noon + 2m) == :too_cold
+}
+
+test "a waiting load counts until it has cooled too far" {
+  waiting = Report { ..samples.report("A"), celsius: 130.8, arrival: noon - each(0s, 20m) }
+  expect verdict(waiting, noon - 5s) is none
+  expect verdict(waiting, noon + 60s) is none
+  expect verdict(waiting, noon + 61s) == :too_cold
+}
+
+test "a truck isn't assumed to have arrived just because it's due" {
+  report = Report { ..samples.report("A"), arrival: noon + 30s }
+  expect verdict(report, noon + 29s) is none
+  expect verdict(report, noon + 30s) == :overdue
+}
+
+test "a load that's due after the cooling table ends doesn't count, however hot it is" {
+  arrival = noon + each(61m, 24h * 365_000)
+  expect verdict(Report { ..samples.report("A"), celsius: 400, arrival }) == :past_cooling_table
+}
+
+test "setting the server's clock back doesn't keep a report fresh" {
+  expect verdict(samples.report("A"), noon - 1h) == :future_dated
+}
