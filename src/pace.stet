@@ -1,0 +1,108 @@
+// Chooses a speed, given the mix that's on site and the loads that are on their way.
+import ./config { Config, MetresPerMinute, Speed }
+import ./convoy { max_loads }
+import ./load { LoadKg }
+
+// Mix is counted in parts of a kilogram, which keeps the arithmetic exact. One part is laid in a
+// second at 0.01 metres a minute and 0.1 kg a metre.
+const parts_per_kg = 60 * 100 * 10
+
+// Both bounds are beyond what the cooling table and the number of loads allow.
+pub type DueSeconds = Int where 1 <= it <= 100_000
+pub type OnSiteKg = Int where 0 <= it <= 100_000_000
+
+pub data Arrival { due_s: DueSeconds, kg: LoadKg }
+
+pub data Supply {
+  on_site_kg: OnSiteKg,     // in the hopper, and in trucks that are waiting to tip
+  arrivals: List<Arrival>,  // in any order
+} where arrivals.size <= max_loads
+
+pub type Outlook = keeps_reserve | below_reserve | runs_dry | no_load_coming
+pub data Pace { outlook: Outlook, speed: Speed }
+
+// All the mix that gets here before this second. A load is no help until it has arrived.
+fn Supply.kg_before(self, second: Int) -> Int {
+  claim result == @delivered(second)
+  claim 0 <= result <= 150_000_000
+
+  @on_site_kg + @arrivals.sum(arrival => if arrival.due_s < second { Int(arrival.kg) } else { 0 })
+}
+
+pub fn choose(config: Config, supply: Supply) -> Pace {
+  claim is_right(result, config, supply)
+
+  slowest = config.min_m_per_min
+  if supply.arrivals.is_empty() { return Pace { outlook: :no_load_coming, speed: slowest } }
+
+  if fastest_keeping_reserve(config, supply) is some(speed) {
+    return Pace { outlook: :keeps_reserve, speed }
+  }
+
+  runs_dry = supply.arrivals.any(arrival => is_empty_at(config, supply, slowest, arrival.due_s))
+  Pace { outlook: if runs_dry { :runs_dry } else { :below_reserve }, speed: slowest }
+}
+
+// The hopper is lowest just before each arrival, so each arrival sets a limit on the speed.
+fn fastest_keeping_reserve(config: Config, supply: Supply) -> Speed? {
+  claim if result is some(speed) {
+    is_in_range(config, speed) and keeps_reserve(config, supply, speed)
+  }
+
+  claim every other: Speed {
+    if is_in_range(config, other) and keeps_reserve(config, supply, other) {
+      result is some(speed) and other <= speed
+    }
+  }
+
+  var fastest = config.max_m_per_min.units
+  for arrival in supply.arrivals {
+    spare = (supply.kg_before(arrival.due_s) - config.reserve_kg) * parts_per_kg
+    fastest = min(fastest, spare.floor_div(config.kg_per_m.units * arrival.due_s))
+  }
+
+  if fastest < config.min_m_per_min.units { none } else { MetresPerMinute.units(fastest) }
+}
+
+fn is_empty_at(config: Config, supply: Supply, speed: Speed, second: DueSeconds) -> Bool {
+  claim result == (level(config, supply, speed, second) <= 0)
+
+  supply.kg_before(second) * parts_per_kg <= speed.units * config.kg_per_m.units * second
+}
+
+// The rest of this file defines the claims' terms.
+
+pub spec fn is_right(pace: Pace, config: Config, supply: Supply) -> Bool {
+  is_slowest = pace.speed == config.min_m_per_min
+  is_fastest = every faster: Speed {
+    if pace.speed < faster <= config.max_m_per_min { not keeps_reserve(config, supply, faster) }
+  }
+
+  is_safe = keeps_reserve(config, supply, pace.speed)
+  empties = any arrival in supply.arrivals { level(config, supply, pace.speed, arrival.due_s) <= 0 }
+  is_in_range(config, pace.speed) and match pace.outlook {
+    :keeps_reserve => is_safe and is_fastest and not empties and not supply.arrivals.is_empty()
+    :below_reserve => is_slowest and not is_safe and not empties
+    :runs_dry => is_slowest and empties
+    :no_load_coming => is_slowest and supply.arrivals.is_empty()
+  }
+}
+
+spec fn is_in_range(config: Config, speed: Speed) -> Bool {
+  config.min_m_per_min <= speed <= config.max_m_per_min
+}
+
+spec fn keeps_reserve(config: Config, supply: Supply, speed: Speed) -> Bool {
+  every arrival in supply.arrivals {
+    level(config, supply, speed, arrival.due_s) >= config.reserve_kg * parts_per_kg
+  }
+}
+
+// The parts that are left at this second, before any load that's due then has tipped.
+spec fn level(config: Config, supply: Supply, speed: Speed, second: Int) -> Int {
+  supply.delivered(second) * parts_per_kg - speed.units * config.kg_per_m.units * second
+}
+
+spec fn Supply.delivered(self, second: Int) -> Int {
+  @on_site_kg + @arrivals.sum(arrival => if arrival.due_s < second { Int(arrival.kg) } else { 0 })
+}
