@@ -70,6 +70,56 @@ fn is_empty_at(config: Config, supply: Supply, speed: Speed, second: DueSeconds)
   supply.kg_before(second) * parts_per_kg <= speed.units * config.kg_per_m.units * second
 }
 
+// How many whole seconds the mix lasts at this speed, if no other load turns up.
+pub fn seconds_until_empty(config: Config, supply: Supply, speed: Speed) -> Int {
+  claim result >= 0 and level(config, supply, speed, result) >= 0
+  claim level(config, supply, speed, result) == 0 or level(config, supply, speed, result + 1) < 0
+  claim every arrival in supply.arrivals {
+    if arrival.due_s < result { level(config, supply, speed, arrival.due_s) > 0 }
+  }
+
+  first_late = supply.arrivals
+    .filter(arrival => is_empty_at(config, supply, speed, arrival.due_s))
+    .min_by(arrival => arrival.due_s)
+  cutoff = first_late?.due_s else Int.max_value()
+  kg = supply.kg_before(cutoff)
+  seconds = kg * parts_per_kg / (speed.units * config.kg_per_m.units)
+
+  // The loads that were added up are the ones that come in time.
+  prove seconds <= cutoff
+  prove every arrival in supply.arrivals {
+    if arrival.due_s < cutoff { arrival.due_s <= seconds }
+  } by {
+    prove supply.delivered(arrival.due_s) <= kg
+    prove level(config, supply, speed, arrival.due_s) > 0
+  }
+
+  prove if every arrival in supply.arrivals {
+    arrival.due_s >= cutoff or arrival.due_s != seconds
+  } {
+    supply.delivered(seconds) == kg
+  }
+
+  seconds
+}
+
+// The hopper holds what the outlook promises at every second until the last load is due, and not
+// only at the moments that `choose` looks at.
+pub proof fn holds_at_every_second(config: Config, supply: Supply, pace: Pace, second: Int) {
+  require is_right(pace, config, supply)
+  require any arrival in supply.arrivals { second <= arrival.due_s }
+  claim if pace.outlook is :keeps_reserve {
+    level(config, supply, pace.speed, second) >= config.reserve_kg * parts_per_kg
+  }
+
+  claim pace.outlook is :runs_dry or level(config, supply, pace.speed, second) > 0
+
+  coming = supply.arrivals.filter(arrival => arrival.due_s >= second)
+  if coming.min_by(arrival => arrival.due_s) is some(next) {
+    prove supply.delivered(second) == supply.delivered(next.due_s)
+  }
+}
+
 // The rest of this file defines the claims' terms.
 
 pub spec fn is_right(pace: Pace, config: Config, supply: Supply) -> Bool {
