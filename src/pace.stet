@@ -5,7 +5,7 @@ import ./load { LoadKg }
 
 // Mix is counted in parts of a kilogram, which keeps the arithmetic exact. One part is laid in a
 // second at 0.01 metres a minute and 0.1 kg a metre.
-const parts_per_kg = 60 * 100 * 10
+pub const parts_per_kg = 60 * 100 * 10
 
 // Both bounds are beyond what the cooling table and the number of loads allow.
 pub type DueSeconds = Int where 1 <= it <= 100_000

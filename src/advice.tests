@@ -1,0 +1,43 @@
+import ./samples { job, noon }
+
+fn advice_for(reports: [Report], reading: Reading = Reading { at: noon, kg: 10_000 }) -> Advice {
+  var convoy = Convoy()
+  for report in reports { _ = convoy.record_load(report, noon) }
+  advise(job(), convoy, reading, noon)
+}
+
+test "stale and cold loads are named, and don't raise the speed" {
+  early = Report { ..samples.report("early"), arrival: noon + 5m }
+  good = samples.report("good")
+  expect advice_for([early, good]).pace.speed == 4
+
+  advice = advice_for([
+    Report { ..early, load: "old", at: noon - 3m },
+    Report { ..early, load: "cold", celsius: 133 },
+    good,
+  ])
+  expect advice.pace.speed == 2
+  expect advice.counted == [good]
+  expect advice.excluded
+    == [Excluded { load: "old", reason: :stale }, Excluded { load: "cold", reason: :too_cold }]
+}
+
+test "a waiting truck is as good as mix in the hopper" {
+  waiting = Report { ..samples.report("here"), arrival: noon }
+  advice = advice_for([waiting, samples.report("next")], Reading { at: noon, kg: 1000 })
+  expect advice.pace == Pace { outlook: :keeps_reserve, speed: 4.75 }
+
+  alone = advice_for([waiting])
+  expect alone.pace.outlook == :no_load_coming and alone.empty_in_s == 4500
+}
+
+test "an arrival is rounded up to a whole second" {
+  expect advice_for([Report { ..samples.report("A"), arrival: noon + 10m + 1us }]).pace.speed
+    == 1.99
+}
+
+test "a delayed reading is reduced by what the paver may have laid since" {
+  expect advice_for([], Reading { at: noon - 30s, kg: 10_000 }).hopper_kg == 8000
+  expect advice_for([], Reading { at: noon - 30s, kg: 1000 }).hopper_kg == 0
+  expect advice_for([], Reading { at: noon + 5s, kg: 1000 }).hopper_kg == 1000
+}
