@@ -1,4 +1,4 @@
-import ./samples { noon }
+import ./samples { job, noon }
 
 test "only a newer report replaces a load's report" {
   var convoy = Convoy()
@@ -26,4 +26,23 @@ test "a full convoy refuses new loads, and still updates the ones it has" {
 
   expect convoy.record_load(samples.report("extra"), noon) fails :full
   expect convoy.record_load(samples.report("L0", noon + 1s), noon + 1s) == :recorded
+}
+
+test "only a newer reading replaces the hopper's" {
+  var convoy = Convoy()
+  newest = Reading { at: noon, kg: 5000 }
+  convoy.record_hopper(Reading { at: noon - 20s, kg: 7000 }, noon)
+  convoy.record_hopper(newest, noon)
+  convoy.record_hopper(newest, noon)
+  convoy.record_hopper(Reading { at: noon - 10s, kg: 6000 }, noon)
+  expect convoy.record_hopper(Reading { at: noon, kg: 9000 }, noon) fails :conflict
+  expect convoy.record_hopper(Reading { at: noon + 1h, kg: 9000 }, noon) fails :future_dated
+  expect convoy.fresh_reading(job(), noon) == newest
+}
+
+test "there's no advice without a fresh reading" {
+  var convoy = Convoy()
+  convoy.record_hopper(Reading { at: noon, kg: 5000 }, noon)
+  expect convoy.fresh_reading(job(), noon + 121s) fails :stale_reading
+  expect convoy.fresh_reading(job(), noon - 1h) fails :future_dated
 }

@@ -20,13 +20,13 @@ data Options is cli.Cli {
 
 // One task owns the convoy and answers each datagram in turn, since no answer waits for anything.
 // Returns true if it was canceled, and false if the socket failed.
-fn serve(socket: net.Socket) -> Bool {
+fn serve(socket: net.Socket, config: Config) -> Bool {
   var convoy = Convoy()
   loop {
     var datagram = List<u8>()
     match Udp.receive(socket, edit datagram, protocol.max_request_bytes) {
       :ok(_, sender) => {
-        reply = protocol.answer(edit convoy, datagram, Clock.now()) else continue
+        reply = protocol.answer(config, edit convoy, datagram, Clock.now()) else continue
 
         // Any reply may be lost, so a sender that hears nothing sends its datagram again.
         if Udp.reply(socket, sender, reply) is :refused { Log.line("a reply couldn't be sent") }
@@ -43,10 +43,11 @@ fn main() -> u8 {
     return cli.report(e)
   }
 
-  _config = settings.json_file<Config>(file.path())
+  config = settings.json_file<Config>(file.path())
   _serving = serving.begin()
   socket = net.listen_udp(address.host, address.port)
   Console.line("listening on {address}")
-  was_told_to_stop = tasks.cancel_when(() => serve(socket), () => { _ = Signal.wait_for_term() })
+  was_told_to_stop =
+    tasks.cancel_when(() => serve(socket, config), () => { _ = Signal.wait_for_term() })
   if was_told_to_stop { 0 } else { io.report(1, "pacer: the socket failed") }
 }

@@ -1,7 +1,7 @@
 // These tests run the real main on a simulated network and clock.
 import json
 import tasks
-import server/scenarios { checkpoint, send_sigterm, udp_connect_to, write_bytes }
+import server/scenarios { checkpoint, send_sigterm, udp_connect_to, wait, write_bytes }
 import ./samples
 
 with scenarios
@@ -34,6 +34,30 @@ fn load_report(id: Str, due_in: Duration, celsius: Int = 150) -> Text {
     .put("celsius", celsius)
     .put("arrival", "{now + due_in}")
     .finish()
+}
+
+fn hopper_report(kg: Int) -> Text {
+  json.object().put("type", "hopper").put("at", "{Clock.now()}").put("kg", kg).finish()
+}
+
+test "a load counts until its truck goes quiet, and a duplicate doesn't revive it" {
+  with_server(() => {
+    report = load_report("A", 10m)
+    _ = send("truck", report)
+    _ = send("other truck", load_report("B", 5m, celsius: 131))
+    advice = send("paver", hopper_report(10_000))
+    expect field(advice, "message") == "Pave at 2.00 m/min."
+    expect advice.contains(`"counted":["A"],"excluded":[{"load":"B","reason":"too_cold"}]`)
+
+    wait(121s)
+    expect field(send("truck", report), "status") == "duplicate"
+    later = send("paver", hopper_report(9000))
+    expect field(later, "status") == "no_load_coming"
+    expect later.contains(`{"load":"A","reason":"stale"}`)
+
+    _ = send("truck", load_report("A", 8m))
+    expect field(send("paver", hopper_report(9000)), "status") == "keeps_reserve"
+  })
 }
 
 test "copies of a report that arrive at once are recorded once" {

@@ -1,11 +1,13 @@
-import ./samples { noon }
+import ./samples { job, noon }
 
 const load_request = `{"type":"load","load":"A","at":"2027-01-06T12:00:00Z",`
   + `"kg":20000,"celsius":150.5,"arrival":"2027-01-06T12:10:00Z"}`
 
+const hopper_request = `{"type":"hopper","at":"2027-01-06T12:00:00Z","kg":10000}`
+
 fn first_answer(datagram: [u8]) -> Text? {
   var convoy = Convoy()
-  answer(edit convoy, datagram, noon)
+  answer(job(), edit convoy, datagram, noon)
 }
 
 test "a load report is acknowledged" {
@@ -33,6 +35,43 @@ test "a malformed load report is refused, and the reply says where" {
 
 test "what isn't a request gets no reply, and that includes the server's own replies" {
   expect first_answer(each("", "hello", "[]", `{"type":"load"`)) is none
-  reply = first_answer(each(load_request, `{"type":"load"}`)) else panic("a request is answered")
+  reply = first_answer(each(load_request, hopper_request, `{"type":"load"}`))
+    else panic("a request is answered")
   expect first_answer(reply) is none
+}
+
+// Sends the datagrams in turn, and returns the advice that the last one gets.
+fn advice_after(datagrams: [Text]) -> AdviceReply {
+  var convoy = Convoy(), reply = ""
+  for datagram in datagrams {
+    reply = answer(job(), edit convoy, datagram, noon) else panic("no reply")
+  }
+
+  :advice(given) = json.decode<Reply>(reply) else panic("the last reply isn't advice")
+  given
+}
+
+test "advice has the speed, and the loads that were counted and excluded" {
+  var convoy = Convoy()
+  _ = answer(job(), edit convoy, load_request, noon)
+  _ = answer(job(), edit convoy, load_request.replace("A", "B").replace("150.5", "135"), noon)
+  expect answer(job(), edit convoy, hopper_request, noon)
+    == `{"type":"advice","at":"2027-01-06T12:00:00.000Z","status":"keeps_reserve",`
+      + `"m_per_min":2.00,"message":"Pave at 2.00 m/min.","empty_in_s":2250,"hopper_kg":10000,`
+      + `"counted":["A"],"excluded":[{"load":"B","reason":"too_cold"}]}`
+}
+
+test "each warning is in plain words" {
+  expect advice_after([load_request, hopper_request.replace("10000", "5000")]).message
+    == "Even at the slowest speed, 1.00 m/min, the hopper will be below its reserve."
+  expect advice_after([load_request, hopper_request.replace("10000", "3000")]).message
+    == "Even at the slowest speed, 1.00 m/min, the hopper will be empty in 450 s, waiting for a load."
+  expect advice_after([hopper_request]).message
+    == "No usable load is on its way. "
+      + "Even at the slowest speed, 1.00 m/min, the hopper will be empty in 1500 s."
+}
+
+test "a hopper report that was overtaken is answered from the newer one" {
+  older = `{"type":"hopper","at":"2027-01-06T11:59:59Z","kg":15000}`
+  expect advice_after([load_request, hopper_request, older]).hopper_kg == 10_000
 }
