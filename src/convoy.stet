@@ -7,17 +7,23 @@ import ./screening
 // Advice that names this many loads still fits in one datagram.
 pub const max_loads = 500
 
+// Far more than a paver takes in a day.
+const max_tipped = 10_000
+
 pub type Convoy {
   pub readonly reports: Map<LoadId, Report> = Map(),
   pub readonly reading: Reading? = none,
+  pub readonly tipped: Map<LoadId, Moment> = Map(),  // when the paver last named each
 }
-  claim @reports.size <= max_loads
+  claim @reports.size <= max_loads and @tipped.size <= max_tipped
   // Each report is under its own load's id, so no load has two.
   claim every id, report in @reports { report.load == id }
+  // No load is both in the hopper and on its way.
+  claim every id, _ in @reports { not @tipped.has(id) }
 
 pub fn Convoy.new() -> Convoy { Convoy {} }
 
-pub type Receipt = recorded | duplicate | superseded
+pub type Receipt = recorded | duplicate | superseded | tipped
 
 pub table Refusal | message: Str {
   future_dated    | "The report is dated in the future. Check the clocks."
@@ -34,7 +40,7 @@ pub fn Convoy.record_load(edit self, report: Report, now: Moment) -> Receipt fai
     identical(self, old self)
   }
 
-  claim @reading == old @reading
+  claim @reading == old @reading and @tipped == old @tipped
 
   // No report is lost, except to a newer one for the same load.
   claim every id, held in old @reports {
@@ -42,6 +48,8 @@ pub fn Convoy.record_load(edit self, report: Report, now: Moment) -> Receipt fai
   }
 
   claim every id, _ in @reports { id == report.load or (old @reports).has(id) }
+
+  if @tipped.has(report.load) { return :tipped }
 
   // Such a report would outrank every honest one that followed it.
   if screening.is_future_dated(report.at, now) { fail :future_dated }
@@ -58,21 +66,38 @@ pub fn Convoy.record_load(edit self, report: Report, now: Moment) -> Receipt fai
   :recorded
 }
 
-// Keeps the paver's reading, if it's the newest.
-pub fn Convoy.record_hopper(edit self, reading: Reading, now: Moment) fails Refusal {
+// Keeps the paver's reading, if it's the newest. The loads that it says were tipped stop counting
+// either way, since a newer reading includes them too.
+pub fn Convoy.record_hopper(edit self, reading: Reading, tipped: [LoadId], now: Moment)
+    fails Refusal {
   claim if fails { identical(self, old self) }
   claim if succeeds {
     @reading == if old @reading is some(held) and held.at >= reading.at { held } else { reading }
   }
 
-  claim @reports == old @reports
+  claim if succeeds {
+    every id: LoadId {
+      @tipped.has(id) == (tipped.has(id) or (old @tipped).has(id))
+        and (tipped.has(id) or @reports.get(id) == (old @reports).get(id))
+    }
+  }
 
   if screening.is_future_dated(reading.at, now) { fail :future_dated }
+  if tipped.count(id => not @tipped.has(id)) > max_tipped - @tipped.size { fail :full }
 
   if @reading is some(held) and held.at >= reading.at {
     if held.at == reading.at and held != reading { fail :conflict }
   } else {
     @reading = reading
+  }
+
+  for done, id in tipped {
+    invariant every known, _ in old @tipped { @tipped.has(known) }
+    invariant @tipped.size
+      <= (old @tipped).size + tipped[..done].count(named => not (old @tipped).has(named))
+
+    @reports.swap_remove(id)
+    @tipped[id] = now
   }
 }
 

@@ -31,18 +31,34 @@ test "a full convoy refuses new loads, and still updates the ones it has" {
 test "only a newer reading replaces the hopper's" {
   var convoy = Convoy()
   newest = Reading { at: noon, kg: 5000 }
-  convoy.record_hopper(Reading { at: noon - 20s, kg: 7000 }, noon)
-  convoy.record_hopper(newest, noon)
-  convoy.record_hopper(newest, noon)
-  convoy.record_hopper(Reading { at: noon - 10s, kg: 6000 }, noon)
-  expect convoy.record_hopper(Reading { at: noon, kg: 9000 }, noon) fails :conflict
-  expect convoy.record_hopper(Reading { at: noon + 1h, kg: 9000 }, noon) fails :future_dated
+  convoy.record_hopper(Reading { at: noon - 20s, kg: 7000 }, [], noon)
+  convoy.record_hopper(newest, [], noon)
+  convoy.record_hopper(newest, [], noon)
+  convoy.record_hopper(Reading { at: noon - 10s, kg: 6000 }, [], noon)
+  expect convoy.record_hopper(Reading { at: noon, kg: 9000 }, [], noon) fails :conflict
+  expect convoy.record_hopper(Reading { at: noon + 1h, kg: 9000 }, [], noon) fails :future_dated
   expect convoy.fresh_reading(job(), noon) == newest
 }
 
 test "there's no advice without a fresh reading" {
   var convoy = Convoy()
-  convoy.record_hopper(Reading { at: noon, kg: 5000 }, noon)
+  convoy.record_hopper(Reading { at: noon, kg: 5000 }, [], noon)
   expect convoy.fresh_reading(job(), noon + 121s) fails :stale_reading
   expect convoy.fresh_reading(job(), noon - 1h) fails :future_dated
+}
+
+test "a tipped load isn't brought back by its truck, even if the paver's word came first" {
+  var convoy = Convoy()
+  if each(true, false) { _ = convoy.record_load(samples.report("A"), noon) }
+  convoy.record_hopper(Reading { at: noon, kg: 21_000 }, ["A"], noon)
+  expect convoy.record_load(samples.report("A", noon + 1m), noon + 1m) == :tipped
+  expect convoy.reports.is_empty()
+}
+
+test "there's a limit on tipped loads, and naming one again takes no room" {
+  var convoy = Convoy()
+  reading = Reading { at: noon, kg: 5000 }
+  for n in 0..max_tipped { convoy.record_hopper(reading, ["L{n}"], noon) }
+  convoy.record_hopper(reading, ["L0"], noon)
+  expect convoy.record_hopper(reading, ["extra"], noon) fails :full
 }

@@ -12,7 +12,9 @@ pub const max_request_bytes = 8192
 type Request = load(Report) | hopper(HopperReport)
 Request is Json { tag = :member("type") }
 
-data HopperReport { at: Moment, kg: HopperKg }
+// The tipped loads travel with the reading that includes their mix, so one can't arrive without the
+// other.
+data HopperReport { at: Moment, kg: HopperKg, tipped: List<LoadId> = [] }
 
 // No reply has a request's type, so two servers can't be set to answer each other forever.
 type Reply = ack(Ack) | advice(AdviceReply) | refused(Refused)
@@ -53,7 +55,7 @@ fn apply(config: Config, edit convoy: Convoy, request: Request, now: Moment) -> 
       :ack(Ack { load: report.load, at: report.at, status })
     }
     :hopper(report) => {
-      convoy.record_hopper(Reading { at: report.at, kg: report.kg }, now)
+      convoy.record_hopper(Reading { at: report.at, kg: report.kg }, report.tipped, now)
       reading = convoy.fresh_reading(config, now)
       :advice(advice_reply(advice.advise(config, convoy, reading, now), now))
     }

@@ -75,3 +75,29 @@ test "a hopper report that was overtaken is answered from the newer one" {
   older = `{"type":"hopper","at":"2027-01-06T11:59:59Z","kg":15000}`
   expect advice_after([load_request, hopper_request, older]).hopper_kg == 10_000
 }
+
+// A is tipped, B is held up, C turns out to be cold, and D goes quiet.
+fn story() -> List<Text> {
+  earlier = noon - 30s
+  requests: List<Request> = [
+    :load(Report { ..samples.report("A", earlier), arrival: earlier }),
+    :load(Report { ..samples.report("B", earlier), arrival: noon + 1m }),
+    :load(samples.report("C", earlier)),
+    :load(samples.report("D", noon - 5m)),
+    :hopper(HopperReport { at: earlier, kg: 3000 }),
+    :hopper(HopperReport { at: noon - 10s, kg: 22_500, tipped: ["A"] }),
+    :load(samples.report("B")),
+    :load(Report { ..samples.report("C"), celsius: 131 }),
+    :hopper(HopperReport { at: noon, kg: 22_000 }),
+  ]
+  requests.map(request => json.encode(request))
+}
+
+test "however datagrams are repeated and reordered, the advice ends up the same" (picks: [u8]) {
+  sent = story()
+  shuffled = picks.map(pick => sent[Int(pick) % sent.size])
+  given = advice_after(shuffled + sent.filter(datagram => not shuffled.has(datagram)) + [sent[4]])
+  expect given.m_per_min == 5 and given.hopper_kg == 22_000 and given.counted == ["B"]
+  expect given.excluded.map(entry => "{entry.load} {entry.reason.name}").sorted()
+    == ["C too_cold", "D stale"]
+}
