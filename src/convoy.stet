@@ -10,6 +10,12 @@ pub const max_loads = 500
 // Far more than a paver takes in a day.
 const max_tipped = 10_000
 
+// This is longer than any config lets a report stay fresh, so only stale ones are forgotten.
+const report_lifetime = 2h
+
+// A shift, since a truck may go on reporting a load that it has tipped.
+const tipped_lifetime = 12h
+
 pub type Convoy {
   pub readonly reports: Map<LoadId, Report> = Map(),
   pub readonly reading: Reading? = none,
@@ -27,6 +33,7 @@ pub type Receipt = recorded | duplicate | superseded | tipped
 
 pub table Refusal | message: Str {
   future_dated    | "The report is dated in the future. Check the clocks."
+  too_old         | "The report is over two hours old. Check the clocks."
   conflict        | "A different report has the same time. Send this one again with a new time."
   full            | "The server is tracking too many loads."
   stale_reading   | "The newest hopper reading is too old to advise on. Check the clocks."
@@ -42,6 +49,11 @@ pub fn Convoy.record_load(edit self, report: Report, now: Moment) -> Receipt fai
 
   claim @reading == old @reading and @tipped == old @tipped
 
+  // A newer report is never passed over without a refusal, unless its load has been tipped.
+  claim if succeeds and not @tipped.has(report.load) {
+    @reports.get(report.load) is some(kept) and kept.at >= report.at
+  }
+
   // No report is lost, except to a newer one for the same load.
   claim every id, held in old @reports {
     @reports.get(id) == held or (id == report.load and report.at > held.at)
@@ -53,6 +65,7 @@ pub fn Convoy.record_load(edit self, report: Report, now: Moment) -> Receipt fai
 
   // Such a report would outrank every honest one that followed it.
   if screening.is_future_dated(report.at, now) { fail :future_dated }
+  if now - report.at > report_lifetime { fail :too_old }
 
   if @reports.get(report.load) is some(held) {
     if report == held { return :duplicate }
@@ -110,4 +123,18 @@ pub fn Convoy.fresh_reading(self, config: Config, now: Moment) -> Reading fails 
   if screening.is_stale(config, reading.at, now) { fail :stale_reading }
   if screening.is_future_dated(reading.at, now) { fail :future_dated }
   reading
+}
+
+// Makes room for new loads, and keeps long-gone ones out of the advice.
+pub fn Convoy.forget_old(edit self, now: Moment) {
+  claim every id, report in @reports { (old @reports).get(id) == report }
+  claim every id, report in old @reports {
+    @reports.has(id) or every config: Config { screening.is_stale(config, report.at, now) }
+  }
+
+  claim every id, named_at in old @tipped { @tipped.has(id) or now - named_at > 12h }
+  claim @reading == old @reading
+
+  @reports.retain((_, report) => now - report.at <= report_lifetime)
+  @tipped.retain((_, named_at) => now - named_at <= tipped_lifetime)
 }

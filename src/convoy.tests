@@ -62,3 +62,13 @@ test "there's a limit on tipped loads, and naming one again takes no room" {
   convoy.record_hopper(reading, ["L0"], noon)
   expect convoy.record_hopper(reading, ["extra"], noon) fails :full
 }
+
+test "a report is forgotten after two hours, and a late copy doesn't restore it" {
+  var convoy = Convoy()
+  _ = convoy.record_load(samples.report("A"), noon)
+  convoy.forget_old(noon + 2h)
+  expect convoy.reports.has("A")
+  convoy.forget_old(noon + 2h + 1s)
+  expect convoy.record_load(samples.report("A"), noon + 2h + 1s) fails :too_old
+  expect convoy.reports.is_empty()
+}

@@ -1,7 +1,7 @@
 // These tests run the real main on a simulated network and clock.
 import json
 import tasks
-import server/scenarios { checkpoint, send_sigterm, udp_connect_to, wait, write_bytes }
+import server/scenarios { checkpoint, move_clock, send_sigterm, udp_connect_to, wait, write_bytes }
 import ./samples
 
 with scenarios
@@ -36,8 +36,13 @@ fn load_report(id: Str, due_in: Duration, celsius: Int = 150) -> Text {
     .finish()
 }
 
-fn hopper_report(kg: Int) -> Text {
-  json.object().put("type", "hopper").put("at", "{Clock.now()}").put("kg", kg).finish()
+fn hopper_report(kg: Int, tipped: List<Text> = []) -> Text {
+  json.object()
+    .put("type", "hopper")
+    .put("at", "{Clock.now()}")
+    .put("kg", kg)
+    .put("tipped", tipped)
+    .finish()
 }
 
 test "a load counts until its truck goes quiet, and a duplicate doesn't revive it" {
@@ -84,5 +89,15 @@ test "the server stops promptly when it's told to" {
     since = checkpoint()
     send_sigterm()
     expect since.exit_codes() == [0] and checkpoint().at - since.at < 1000
+  })
+}
+
+test "a tipped load's id stays used for a shift, and is free the next day" {
+  with_server(() => {
+    _ = send("paver", hopper_report(20_000, ["A"]))
+    move_clock(11h)
+    expect field(send("truck", load_report("A", 10m)), "status") == "tipped"
+    move_clock(2h)
+    expect field(send("truck", load_report("A", 10m)), "status") == "recorded"
   })
 }

@@ -49,6 +49,7 @@ pub fn answer(config: Config, edit convoy: Convoy, datagram: [u8], now: Moment) 
 }
 
 fn apply(config: Config, edit convoy: Convoy, request: Request, now: Moment) -> Reply {
+  convoy.forget_old(now)
   match request {
     :load(report) => {
       status = convoy.record_load(report, now)
