@@ -1,0 +1,93 @@
+#!/usr/bin/env python3
+"""Runs the built server on a real socket, with the largest requests and replies that it allows."""
+import json
+import os
+import socket
+import subprocess
+import time
+from datetime import datetime, timedelta, timezone
+
+PORT = int(os.environ["PORT"])
+COMMAND = [os.environ["PROGRAM"], "--listen", f"127.0.0.1:{PORT}", "--config", "job.json"]
+MAX_LOADS = 500
+MAX_TIPPED = 10_000
+LARGEST_JOB = {
+    "kg_per_m": 100_000,
+    "min_m_per_min": 0.01,
+    "max_m_per_min": 100,
+    "cooling": [{"minutes": m, "celsius_lost": m // 10} for m in range(1441)],
+    "min_celsius": 130,
+    "reserve_kg": 1,
+    "stale_after_s": 3600,
+}
+
+
+def write_config(**changes):
+    with open("job.json", "w") as file:
+        json.dump(LARGEST_JOB | changes, file)
+
+
+def ask(**request):
+    with socket.socket(socket.AF_INET, socket.SOCK_DGRAM) as client:
+        client.settimeout(10)
+        client.sendto(json.dumps(request).encode(), ("127.0.0.1", PORT))
+        return json.loads(client.recv(65_536))
+
+
+def from_now(seconds=0):
+    return (datetime.now(timezone.utc) + timedelta(seconds=seconds)).isoformat()
+
+
+def load_id(number):
+    return f"{number:032}"
+
+
+def report_load(number, due_s):
+    return ask(
+        type="load", load=load_id(number), at=from_now(),
+        kg=100_000, celsius=400, arrival=from_now(due_s),
+    )
+
+
+def report_hopper(tipped=()):
+    return ask(type="hopper", at=from_now(), kg=100_000, tipped=[load_id(n) for n in tipped])
+
+
+def check_bad_config():
+    write_config(cooling=[])
+    run = subprocess.run(COMMAND, capture_output=True, text=True, timeout=10)
+    assert run.returncode == 2 and "cooling" in run.stderr, run
+
+
+def check_largest_convoy():
+    for first in range(1000, 1000 + MAX_TIPPED, 200):
+        assert report_hopper(range(first, first + 200))["status"] == "no_load_coming"
+
+    # A metre's worth every 160 s is 0.375 metres a minute.
+    for number in range(MAX_LOADS):
+        assert report_load(number, 160 * number + 60)["status"] == "recorded"
+    assert report_load(MAX_LOADS, 60)["reason"] == "full"
+
+    started = time.monotonic()
+    advice = report_hopper()
+    print(f"advice on {MAX_LOADS} loads took {(time.monotonic() - started) * 1000:.1f} ms")
+    assert advice["m_per_min"] == 0.37 and len(advice["counted"]) == MAX_LOADS, advice
+
+    # The longest reply excludes every load, for the reason with the longest name.
+    for number in range(MAX_LOADS):
+        assert report_load(number, 90_000)["status"] == "recorded"
+    assert report_hopper()["excluded"] == [
+        {"load": load_id(number), "reason": "past_cooling_table"} for number in range(MAX_LOADS)
+    ]
+
+
+check_bad_config()
+write_config()
+with subprocess.Popen(COMMAND, stdout=subprocess.PIPE, text=True) as server:
+    try:
+        assert server.stdout.readline() == f"listening on 127.0.0.1:{PORT}\n"
+        check_largest_convoy()
+        server.terminate()
+        assert server.wait(10) == 0
+    finally:
+        server.kill()
