@@ -1,9 +1,9 @@
 // Turns a hopper reading and the trucks' reports into advice.
 import ./config { Config }
 import ./convoy { Convoy, max_loads }
-import ./hopper { HopperKg, Reading }
+import ./hopper { Reading }
 import ./load { LoadId, Report }
-import ./pace { Arrival, Pace, Supply }
+import ./pace { Arrival, OnSiteKg, Pace, Supply }
 import ./screening { Exclusion, applies, is_usable }
 
 pub data Excluded { load: LoadId, reason: Exclusion }
@@ -11,7 +11,7 @@ pub data Excluded { load: LoadId, reason: Exclusion }
 pub data Advice {
   pace: Pace,
   empty_in_s: Int,
-  hopper_kg: HopperKg,
+  on_site_kg: OnSiteKg,
   counted: List<Report>,
   excluded: List<Excluded>,
 }
@@ -20,11 +20,7 @@ pub fn advise(config: Config, convoy: Convoy, reading: Reading, now: Moment) -> 
   require not screening.is_stale(config, reading.at, now)
 
   // The pace is worked out from the counted loads alone.
-  claim pace.is_right(
-    result.pace,
-    config,
-    supply_from(config, result.hopper_kg, result.counted, now),
-  )
+  claim pace.is_right(result.pace, config, supply_from(config, reading, result.counted, now))
 
   // Those are the newest reports of usable loads, and no load is among them twice.
   claim every report in result.counted {
@@ -53,21 +49,21 @@ pub fn advise(config: Config, convoy: Convoy, reading: Reading, now: Moment) -> 
     }
   }
 
-  hopper_kg = reading.kg_left(config, now)
-  supply = supply_from(config, hopper_kg, counted, now)
+  supply = supply_from(config, reading, counted, now)
   chosen = pace.choose(config, supply)
   empty_in_s = pace.seconds_until_empty(config, supply, chosen.speed)
-  Advice { pace: chosen, empty_in_s, hopper_kg, counted, excluded }
+  Advice { pace: chosen, empty_in_s, on_site_kg: supply.on_site_kg, counted, excluded }
 }
 
 // Each load is either on site or on its way. Arrivals are rounded up, so none is expected early.
-fn supply_from(config: Config, hopper_kg: HopperKg, loads: [Report], now: Moment) -> Supply {
+fn supply_from(config: Config, reading: Reading, loads: [Report], now: Moment) -> Supply {
   proved require loads.size <= max_loads
   proved require every report in loads { is_usable(config, report, now) }
-  claim result.on_site_kg + result.arrivals.sum(arrival => Int(arrival.kg))
-    == hopper_kg + loads.sum(report => Int(report.kg))
+  proved require not screening.is_stale(config, reading.at, now)
   claim result.on_site_kg
-    == hopper_kg + loads.sum(report => if report.arrival <= report.at { Int(report.kg) } else { 0 })
+    == max(reading.kg + waiting_kg(loads) - reading.kg_laid_since(config, now), 0)
+  claim result.arrivals.sum(arrival => Int(arrival.kg))
+    == loads.sum(report => Int(report.kg)) - waiting_kg(loads)
   claim every arrival in result.arrivals {
     any report in loads {
       report.kg == arrival.kg
@@ -75,7 +71,7 @@ fn supply_from(config: Config, hopper_kg: HopperKg, loads: [Report], now: Moment
     }
   }
 
-  var on_site_kg = Int(hopper_kg), arrivals = List<Arrival>()
+  var on_site_kg = Int(reading.kg), arrivals = List<Arrival>()
   for report in loads {
     if report.is_waiting() {
       on_site_kg += report.kg
@@ -85,5 +81,10 @@ fn supply_from(config: Config, hopper_kg: HopperKg, loads: [Report], now: Moment
     }
   }
 
-  Supply { on_site_kg, arrivals }
+  // What was laid since the reading may have come from a waiting truck as well as from the hopper.
+  Supply { on_site_kg: max(on_site_kg - reading.kg_laid_since(config, now), 0), arrivals }
+}
+
+spec fn waiting_kg(loads: [Report]) -> Int {
+  loads.sum(report => if report.arrival <= report.at { Int(report.kg) } else { 0 })
 }

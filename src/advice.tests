@@ -37,7 +37,12 @@ test "an arrival is rounded up to a whole second" {
 }
 
 test "a delayed reading is reduced by what the paver may have laid since" {
-  expect advice_for([], Reading { at: noon - 30s, kg: 10_000 }).hopper_kg == 8000
-  expect advice_for([], Reading { at: noon - 30s, kg: 1000 }).hopper_kg == 0
-  expect advice_for([], Reading { at: noon + 5s, kg: 1000 }).hopper_kg == 1000
+  expect advice_for([], Reading { at: noon - 30s, kg: 10_000 }).on_site_kg == 8000
+  expect advice_for([], Reading { at: noon - 30s, kg: 1000 }).on_site_kg == 0
+  expect advice_for([], Reading { at: noon + 5s, kg: 1000 }).on_site_kg == 1000
+}
+
+test "what the hopper couldn't have supplied since its reading comes off the waiting trucks" {
+  waiting = Report { ..samples.report("here"), arrival: noon - 1m }
+  expect advice_for([waiting], Reading { at: noon - 30s, kg: 1000 }).on_site_kg == 19_000
 }

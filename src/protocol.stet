@@ -5,7 +5,7 @@ import ./config { Config, Speed }
 import ./convoy { Convoy, Receipt }
 import ./hopper { HopperKg, Reading }
 import ./load { LoadId, Report }
-import ./pace { Outlook }
+import ./pace { OnSiteKg, Outlook }
 
 pub const max_request_bytes = 8192
 
@@ -29,7 +29,7 @@ data AdviceReply {
   m_per_min: Speed,
   message: Text,
   empty_in_s: Int,
-  hopper_kg: HopperKg,
+  on_site_kg: OnSiteKg,
   counted: List<LoadId>,
   excluded: List<Excluded>,
 }
@@ -70,7 +70,7 @@ fn advice_reply(given: Advice, now: Moment) -> AdviceReply {
     m_per_min: given.pace.speed,
     message: crew_message(given),
     empty_in_s: given.empty_in_s,
-    hopper_kg: given.hopper_kg,
+    on_site_kg: given.on_site_kg,
     counted: given.counted.map(report => report.load),
     excluded: given.excluded,
   }

@@ -57,7 +57,7 @@ test "advice has the speed, and the loads that were counted and excluded" {
   _ = answer(job(), edit convoy, load_request.replace("A", "B").replace("150.5", "135"), noon)
   expect answer(job(), edit convoy, hopper_request, noon)
     == `{"type":"advice","at":"2027-01-06T12:00:00.000Z","status":"keeps_reserve",`
-      + `"m_per_min":2.00,"message":"Pave at 2.00 m/min.","empty_in_s":2250,"hopper_kg":10000,`
+      + `"m_per_min":2.00,"message":"Pave at 2.00 m/min.","empty_in_s":2250,"on_site_kg":10000,`
       + `"counted":["A"],"excluded":[{"load":"B","reason":"too_cold"}]}`
 }
 
@@ -73,7 +73,7 @@ test "each warning is in plain words" {
 
 test "a hopper report that was overtaken is answered from the newer one" {
   older = `{"type":"hopper","at":"2027-01-06T11:59:59Z","kg":15000}`
-  expect advice_after([load_request, hopper_request, older]).hopper_kg == 10_000
+  expect advice_after([load_request, hopper_request, older]).on_site_kg == 10_000
 }
 
 // A is tipped, B is held up, C turns out to be cold, and D goes quiet.
@@ -97,7 +97,7 @@ test "however datagrams are repeated and reordered, the advice ends up the same"
   sent = story()
   shuffled = picks.map(pick => sent[Int(pick) % sent.size])
   given = advice_after(shuffled + sent.filter(datagram => not shuffled.has(datagram)) + [sent[4]])
-  expect given.m_per_min == 5 and given.hopper_kg == 22_000 and given.counted == ["B"]
+  expect given.m_per_min == 5 and given.on_site_kg == 22_000 and given.counted == ["B"]
   expect given.excluded.map(entry => "{entry.load} {entry.reason.name}").sorted()
     == ["C too_cold", "D stale"]
 }
