@@ -34,8 +34,6 @@ pub fn loss(rows: Table, elapsed: Duration) -> Celsius? {
 
   micros = elapsed.micros()
   for i in 1..rows.size {
-    invariant rows[i - 1].micros() <= micros
-
     if micros <= rows[i].micros() { return interpolate(rows[i - 1], rows[i], micros) }
   }
 

@@ -89,9 +89,6 @@ pub fn seconds_until_empty(config: Config, supply: Supply, speed: Speed) -> Int 
   prove seconds <= cutoff
   prove every arrival in supply.arrivals {
     if arrival.due_s < cutoff { arrival.due_s <= seconds }
-  } by {
-    prove supply.delivered(arrival.due_s) <= kg
-    prove level(config, supply, speed, arrival.due_s) > 0
   }
 
   prove if every arrival in supply.arrivals {
