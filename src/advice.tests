@@ -39,6 +39,7 @@ test "an arrival is rounded up to a whole second" {
 test "a delayed reading is reduced by what the paver may have laid since" {
   expect advice_for([], Reading { at: noon - 30s, kg: 10_000 }).on_site_kg == 8000
   expect advice_for([], Reading { at: noon - 30s, kg: 1000 }).on_site_kg == 0
+  expect advice_for([], Reading { at: noon - 1us, kg: 1000 }).on_site_kg == 999
   expect advice_for([], Reading { at: noon + 5s, kg: 1000 }).on_site_kg == 1000
 }
 

@@ -14,6 +14,6 @@ pub fn Reading.kg_laid_since(self, config: Config, now: Moment) -> Int {
   claim result >= 0
   claim if now <= @at { result == 0 }
 
-  age_ms = max(now - @at, 0s).ms()
+  age_ms = max(now - @at, 0s).micros().ceil_div(1000)
   (config.max_m_per_min.units * config.kg_per_m.units * age_ms).ceil_div(1000 * parts_per_kg)
 }
