@@ -16,3 +16,17 @@
 5. No load counts twice, however often or late its datagrams come, and not once it's in the hopper.
 6. An older report never replaces a newer one, from a truck or from the paver.
 7. No datagram stops the server.
+
+## Other rules
+- Rounding errs toward safety: speeds go down to 0.01 m/min, arrivals up to a whole second, and heat loss up to 0.1 degree.
+- Mix exactly at the minimum is usable, and a report exactly at the age limit is fresh. A hopper that reaches zero just as a truck arrives has run dry.
+- A load with several faults gets the first of `stale`, `future_dated`, `overdue`, `past_cooling_table` and `too_cold`.
+- Tipping takes no time and the hopper has no capacity, so a usable truck that is waiting counts as mix in the hopper, reserve included.
+- Advice always comes from the newest hopper reading, less what the top speed would have laid since. If that reading is stale, the reply is `stale_reading`, though the tipped loads are still noted.
+- A report dated more than 5 seconds ahead of the server is refused as `future_dated`. One that differs from the held report but has the same `at` is refused as `conflict`.
+- A refused truck report changes nothing, and doesn't appear in the advice. The load's earlier report stands until it's stale.
+- A load is forgotten two hours after its newest report, and a report that old is refused as `too_old`.
+- A tipped load appears in neither list of the advice. Its id can be used again 12 hours after the paver last named it.
+- There's no message to cancel a load. It goes stale, or the paver can name it as tipped.
+- The server tracks up to 500 loads and remembers up to 10,000 tipped ones. A report that would add more is refused as `full`.
+- A load or a hopper holds at most 100 tonnes, and temperatures run from 0 to 400 °C.
