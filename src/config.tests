@@ -18,3 +18,30 @@ test "a config that makes no sense is refused" {
   )
   expect json.decode_strict<Config>(samples.config_json.replace(good, bad)) fails json.Error { .. }
 }
+
+test "the defaults are a reserve of 2,000 kg, and 120 s until a report is stale" {
+  config = json.decode_strict<Config>(
+    `{"kg_per_m":400,"min_m_per_min":1,"max_m_per_min":10,"min_celsius":130,`
+      + `"cooling":[{"minutes":0,"celsius_lost":0},{"minutes":10,"celsius_lost":8}]}`
+  )
+  expect config.reserve_kg == 2000 and config.stale_after_s == 120
+}
+
+test "a setting may be at its limit, and no further" {
+  (name, example, limit, beyond) = each(
+    ("kg_per_m", "400", "0.1", "0.05"),
+    ("min_m_per_min", "1", "0.01", "0.005"),
+    ("min_m_per_min", "1", "10", "10.01"),
+    ("max_m_per_min", "10", "100", "100.01"),
+    ("minutes", "60", "1440", "1441"),
+    ("celsius_lost", "33", "8", "7.9"),
+    ("min_celsius", "130", "400", "400.1"),
+    ("reserve_kg", "2000", "100000", "100001"),
+    ("stale_after_s", "120", "3600", "3601"),
+  )
+  setting = "\"{name}\": "
+  at_limit = samples.config_json.replace(setting + example, setting + limit)
+  too_far = samples.config_json.replace(setting + example, setting + beyond)
+  expect json.decode_strict<Config>(at_limit) succeeds
+  expect json.decode_strict<Config>(too_far) fails json.Error { .. }
+}

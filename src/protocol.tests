@@ -33,6 +33,22 @@ test "a malformed load report is refused, and the reply says where" {
     and refused.message.contains(place)
 }
 
+test "a field may be at its limit, and no further" {
+  (request, sample, limit, beyond) = each(
+    (load_request, "20000", "1", "0"),
+    (load_request, "20000", "100000", "100001"),
+    (load_request, "150.5", "0", "-0.1"),
+    (load_request, "150.5", "400", "400.1"),
+    (load_request, "A", "Ticket_2027-01-06.0123456789abcd", "Ticket_2027-01-06.0123456789abcde"),
+    (hopper_request, "10000", "0", "-1"),
+    (hopper_request, "10000", "100000", "100001"),
+  )
+  accepted = json.decode<Reply>(first_answer(request.replace(sample, limit)) else "")
+  expect accepted is :ack(_) | :advice(_)
+  rejected = json.decode<Reply>(first_answer(request.replace(sample, beyond)) else "")
+  expect rejected is :refused(refused) and refused.reason == "malformed"
+}
+
 test "what isn't a request gets no reply, and that includes the server's own replies" {
   expect first_answer(each("", "hello", "[]", `{"type":"load"`)) is none
   reply = first_answer(each(load_request, hopper_request, `{"type":"load"}`))
