@@ -22,7 +22,11 @@ fn is_rising(rows: [Row]) -> Bool {
   }
 }
 
-pub fn Row.micros(self) -> Int { @minutes * micros_per_minute }
+pub fn Row.micros(self) -> Int {
+  claim result == @minutes * 60 * 1_000_000
+
+  @minutes * micros_per_minute
+}
 
 // Returns none past the table's last row, where it says nothing.
 pub fn loss(rows: Table, elapsed: Duration) -> Celsius? {

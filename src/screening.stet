@@ -8,14 +8,22 @@ const max_clock_lead = 5s
 
 pub type Exclusion = stale | future_dated | overdue | past_cooling_table | too_cold
 
-pub fn is_stale(config: Config, at: Moment, now: Moment) -> Bool { now - at > config.stale_after() }
+pub fn is_stale(config: Config, at: Moment, now: Moment) -> Bool {
+  claim result == (now.micros() - at.micros() > config.stale_after_s * 1_000_000)
 
-pub fn is_future_dated(at: Moment, now: Moment) -> Bool { at - now > max_clock_lead }
+  now - at > config.stale_after()
+}
+
+pub fn is_future_dated(at: Moment, now: Moment) -> Bool {
+  claim result == (at.micros() - now.micros() > 5_000_000)
+
+  at - now > max_clock_lead
+}
 
 // Returns the first reason why this load doesn't count, or none if it does.
 pub fn exclusion(config: Config, report: Report, now: Moment) -> Exclusion? {
   claim (result is none) == is_usable(config, report, now)
-  claim if result is some(reason) { applies(reason, config, report, now) }
+  claim if result is some(reason) { is_first_reason(reason, config, report, now) }
 
   if is_stale(config, report.at, now) { return :stale }
 
@@ -40,6 +48,28 @@ pub spec fn applies(reason: Exclusion, config: Config, report: Report, now: Mome
     :overdue => report.at < report.arrival <= now
     :past_cooling_table => lost is none
     :too_cold => lost is some(degrees) and report.celsius < config.min_celsius + degrees
+  }
+}
+
+// A load with several faults is excluded for the one with the lowest rank.
+pub spec fn is_first_reason(
+  reason: Exclusion,
+  config: Config,
+  report: Report,
+  now: Moment,
+) -> Bool {
+  applies(reason, config, report, now) and every other: Exclusion {
+    if rank(other) < rank(reason) { not applies(other, config, report, now) }
+  }
+}
+
+spec fn rank(reason: Exclusion) -> Int {
+  match reason {
+    :stale => 1
+    :future_dated => 2
+    :overdue => 3
+    :past_cooling_table => 4
+    :too_cold => 5
   }
 }
 

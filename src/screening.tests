@@ -37,3 +37,20 @@ test "a load that's due after the cooling table ends doesn't count, however hot 
 test "setting the server's clock back doesn't keep a report fresh" {
   expect verdict(samples.report("A"), noon - 1h) == :future_dated
 }
+
+test "a load with several faults gets the first reason" {
+  cold = Report { ..samples.report("A"), celsius: 100 }
+  expect verdict(cold) == :too_cold
+
+  far = Report { ..cold, arrival: noon + 61m }
+  expect verdict(far) == :past_cooling_table
+  expect verdict(far, noon - 6s) == :future_dated
+  expect verdict(far, noon + 61m) == :stale
+
+  late = Report { ..cold, arrival: noon + 30s }
+  expect verdict(late, noon + 2m) == :overdue
+  expect verdict(late, noon + 2m + 1us) == :stale
+
+  short_table = Config { ..job(), cooling: job().cooling.first_items(2), stale_after_s: 3600 }
+  expect exclusion(short_table, late, noon + 11m) == :overdue
+}
