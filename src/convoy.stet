@@ -41,6 +41,8 @@ pub table Refusal | message: Str {
 
 // Keeps a truck's report, if it's the newest for its load.
 pub fn Convoy.record_load(edit self, report: Report, now: Moment) -> Receipt fails Refusal {
+  claim if succeeds { (old self).gives_receipt(result, report, now) }
+  claim if fails refusal { (old self).refuses_load(refusal, report, now) }
   claim if succeeds and result is :recorded {
     @reports.get(report.load) == report
   } else {
@@ -132,9 +134,42 @@ pub fn Convoy.forget_old(edit self, now: Moment) {
     @reports.has(id) or every config: Config { screening.is_stale(config, report.at, now) }
   }
 
-  claim every id, named_at in old @tipped { @tipped.has(id) or now - named_at > 12h }
+  // A report is kept for just two hours, and a tipped load for just twelve.
+  claim every id, report in old @reports { @reports.has(id) == (now - report.at <= 2h) }
+  claim every id, named_at in old @tipped { @tipped.has(id) == (now - named_at <= 12h) }
+  claim every id, named_at in @tipped { (old @tipped).get(id) == named_at }
   claim @reading == old @reading
 
   @reports.retain((_, report) => now - report.at <= report_lifetime)
   @tipped.retain((_, named_at) => now - named_at <= tipped_lifetime)
 }
+
+// The rest of this file defines the claims' terms. They spell out the limits in NOTES.md, so that a
+// slip in a constant above can't change both sides.
+
+// When a truck gets each receipt. Just one receipt or refusal fits any report.
+pub spec fn Convoy.gives_receipt(self, receipt: Receipt, report: Report, now: Moment) -> Bool {
+  held = @reports.get(report.load)
+  is_heard = not @tipped.has(report.load) and is_timely(report.at, now)
+  match receipt {
+    :recorded => is_heard
+      and if held is some(kept) { kept.at < report.at } else { @reports.size < 500 }
+    :duplicate => is_heard and held == report
+    :superseded => is_heard and held is some(kept) and kept.at > report.at
+    :tipped => @tipped.has(report.load)
+  }
+}
+
+pub spec fn Convoy.refuses_load(self, refusal: Refusal, report: Report, now: Moment) -> Bool {
+  held = @reports.get(report.load)
+  not @tipped.has(report.load) and match refusal {
+    :future_dated => report.at - now > 5s
+    :too_old => now - report.at > 2h
+    :conflict =>
+      is_timely(report.at, now) and held is some(kept) and kept.at == report.at and kept != report
+    :full => is_timely(report.at, now) and held is none and @reports.size == 500
+    :stale_reading => false
+  }
+}
+
+spec fn is_timely(at: Moment, now: Moment) -> Bool { at - now <= 5s and now - at <= 2h }
