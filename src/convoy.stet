@@ -85,20 +85,21 @@ pub fn Convoy.record_load(edit self, report: Report, now: Moment) -> Receipt fai
 // either way, since a newer reading includes them too.
 pub fn Convoy.record_hopper(edit self, reading: Reading, tipped: [LoadId], now: Moment)
     fails Refusal {
-  claim if fails { identical(self, old self) }
-  claim if succeeds {
-    @reading == if old @reading is some(held) and held.at >= reading.at { held } else { reading }
+  claim fails == any refusal: Refusal { (old self).refuses_hopper(refusal, reading, tipped, now) }
+  claim if fails refusal {
+    (old self).refuses_hopper(refusal, reading, tipped, now) and identical(self, old self)
   }
 
-  claim if succeeds {
-    every id: LoadId {
-      @tipped.has(id) == (tipped.has(id) or (old @tipped).has(id))
-        and (tipped.has(id) or @reports.get(id) == (old @reports).get(id))
-    }
-  }
+  claim if succeeds { has_noted_hopper(old self, self, reading, tipped, now) }
 
   if screening.is_future_dated(reading.at, now) { fail :future_dated }
-  if tipped.count(id => not @tipped.has(id)) > max_tipped - @tipped.size { fail :full }
+
+  named = Set.of(tipped).keys()  // A load that's named twice takes the room of one.
+  prove every id: LoadId { named.has(id) == tipped.has(id) }
+  prove is_permutation(named, SpecSet.of(tipped).keys())
+  prove named.count(id => not @tipped.has(id))
+    == SpecSet.of(tipped).keys().count(id => not @tipped.has(id))
+  if named.count(id => not @tipped.has(id)) > max_tipped - @tipped.size { fail :full }
 
   if @reading is some(held) and held.at >= reading.at {
     if held.at == reading.at and held != reading { fail :conflict }
@@ -106,10 +107,11 @@ pub fn Convoy.record_hopper(edit self, reading: Reading, tipped: [LoadId], now: 
     @reading = reading
   }
 
-  for done, id in tipped {
+  for done, id in named {
     invariant every known, _ in old @tipped { @tipped.has(known) }
+    invariant has_noted_hopper(old self, self, reading, named[..done], now)
     invariant @tipped.size
-      <= (old @tipped).size + tipped[..done].count(named => not (old @tipped).has(named))
+      <= (old @tipped).size + named[..done].count(other => not (old @tipped).has(other))
 
     @reports.swap_remove(id)
     @tipped[id] = now
@@ -118,8 +120,12 @@ pub fn Convoy.record_hopper(edit self, reading: Reading, tipped: [LoadId], now: 
 
 pub fn Convoy.fresh_reading(self, config: Config, now: Moment) -> Reading fails Refusal {
   claim if succeeds {
-    @reading == result and not screening.is_stale(config, result.at, now)
+    @reading == result
+      and not screening.is_stale(config, result.at, now)
+      and not screening.is_future_dated(result.at, now)
   }
+
+  claim if fails refusal { @withholds_advice(refusal, config, now) }
 
   reading = @reading else fail :stale_reading
   if screening.is_stale(config, reading.at, now) { fail :stale_reading }
@@ -169,6 +175,58 @@ pub spec fn Convoy.refuses_load(self, refusal: Refusal, report: Report, now: Mom
       is_timely(report.at, now) and held is some(kept) and kept.at == report.at and kept != report
     :full => is_timely(report.at, now) and held is none and @reports.size == 500
     :stale_reading => false
+  }
+}
+
+// When the paver's report is turned away. A stale one isn't, since its tipped loads still matter.
+pub spec fn Convoy.refuses_hopper(
+  self,
+  refusal: Refusal,
+  reading: Reading,
+  tipped: [LoadId],
+  now: Moment,
+) -> Bool {
+  is_ahead = reading.at - now > 5s
+  fits = @tipped.size + SpecSet.of(tipped).keys().count(id => not @tipped.has(id)) <= 10_000
+  match refusal {
+    :future_dated => is_ahead
+    :full => not is_ahead and not fits
+    :conflict => not is_ahead
+      and fits
+      and @reading is some(held)
+      and held.at == reading.at
+      and held.kg != reading.kg
+    :too_old | :stale_reading => false
+  }
+}
+
+// The newest reading is held, and each named load is off the road, and tipped as of now. No other
+// load has changed.
+pub spec fn has_noted_hopper(
+  before: Convoy,
+  after: Convoy,
+  reading: Reading,
+  tipped: [LoadId],
+  now: Moment,
+) -> Bool {
+  newest = if before.reading is some(held) and held.at >= reading.at { held } else { reading }
+  after.reading == newest and every id: LoadId {
+    if tipped.has(id) {
+      after.tipped.get(id) == now and not after.reports.has(id)
+    } else {
+      after.tipped.get(id) == before.tipped.get(id)
+        and after.reports.get(id) == before.reports.get(id)
+    }
+  }
+}
+
+// When the newest reading is no basis for advice.
+pub spec fn Convoy.withholds_advice(self, refusal: Refusal, config: Config, now: Moment) -> Bool {
+  reading = @reading else return refusal is :stale_reading
+  match refusal {
+    :stale_reading => screening.is_stale(config, reading.at, now)
+    :future_dated => screening.is_future_dated(reading.at, now)
+    :too_old | :conflict | :full => false
   }
 }
 

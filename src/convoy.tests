@@ -72,3 +72,22 @@ test "a report is forgotten after two hours, and a late copy doesn't restore it"
   expect convoy.record_load(samples.report("A"), noon + 2h + 1s) fails :too_old
   expect convoy.reports.is_empty()
 }
+
+test "a load that's named twice in one report takes the room of one" {
+  var convoy = Convoy()
+  reading = Reading { at: noon, kg: 5000 }
+  for n in 1..max_tipped { convoy.record_hopper(reading, ["L{n}"], noon) }
+  expect convoy.record_hopper(reading, ["last", "extra"], noon) fails :full
+  expect convoy.record_hopper(reading, ["last", "L1", "last"], noon) succeeds
+  expect convoy.tipped.size == max_tipped
+}
+
+test "a tipped load is remembered for 12 hours after the paver last named it" {
+  var convoy = Convoy()
+  convoy.record_hopper(Reading { at: noon, kg: 5000 }, ["A", "B"], noon)
+  convoy.record_hopper(Reading { at: noon + 6h, kg: 5000 }, ["A"], noon + 6h)
+  convoy.forget_old(noon + 18h)
+  expect convoy.tipped.keys() == ["A"]
+  convoy.forget_old(noon + 18h + 1us)
+  expect convoy.tipped.is_empty()
+}
