@@ -26,6 +26,18 @@ pub type Convoy {
   claim every id, report in @reports { report.load == id }
   // No load is both in the hopper and on its way.
   claim every id, _ in @reports { not @tipped.has(id) }
+  // No method, even one that's added later, replaces a reading or a report except by a newer one.
+  claim every method {
+    if old @reading is some(held) {
+      @reading is some(kept) and (kept == held or kept.at > held.at)
+    }
+  }
+
+  claim every method {
+    every id, held in old @reports {
+      if @reports.get(id) is some(kept) { kept == held or kept.at > held.at }
+    }
+  }
 
 pub fn Convoy.new() -> Convoy { Convoy {} }
 
