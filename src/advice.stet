@@ -60,16 +60,7 @@ fn supply_from(config: Config, reading: Reading, loads: [Report], now: Moment) -
   proved require loads.size <= max_loads
   proved require every report in loads { is_usable(config, report, now) }
   proved require not screening.is_stale(config, reading.at, now)
-  claim result.on_site_kg
-    == max(reading.kg + waiting_kg(loads) - reading.kg_laid_since(config, now), 0)
-  claim result.arrivals.sum(arrival => Int(arrival.kg))
-    == loads.sum(report => Int(report.kg)) - waiting_kg(loads)
-  claim every arrival in result.arrivals {
-    any report in loads {
-      report.kg == arrival.kg
-        and 0 <= arrival.due_s * 1_000_000 - (report.arrival - now).micros() < 1_000_000
-    }
-  }
+  claim is_supply_of(result, config, reading, loads, now)
 
   var on_site_kg = Int(reading.kg), arrivals = List<Arrival>()
   for report in loads {
@@ -83,6 +74,25 @@ fn supply_from(config: Config, reading: Reading, loads: [Report], now: Moment) -
 
   // What was laid since the reading may have come from a waiting truck as well as from the hopper.
   Supply { on_site_kg: max(on_site_kg - reading.kg_laid_since(config, now), 0), arrivals }
+}
+
+// Each load that's on its way has an arrival of its own, with its own weight and time.
+spec fn is_supply_of(
+  supply: Supply,
+  config: Config,
+  reading: Reading,
+  loads: [Report],
+  now: Moment,
+) -> Bool {
+  coming = loads.filter(report => report.arrival > report.at)
+  not screening.is_stale(config, reading.at, now)
+    and supply.on_site_kg
+      == max(reading.kg + waiting_kg(loads) - reading.kg_laid_since(config, now), 0)
+    and supply.arrivals.size == coming.size
+    and every i, arrival in supply.arrivals {
+      arrival.kg == coming[i].kg
+        and 0 <= arrival.due_s * 1_000_000 - (coming[i].arrival - now).micros() < 1_000_000
+    }
 }
 
 spec fn waiting_kg(loads: [Report]) -> Int {

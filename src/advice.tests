@@ -47,3 +47,9 @@ test "what the hopper couldn't have supplied since its reading comes off the wai
   waiting = Report { ..samples.report("here"), arrival: noon - 1m }
   expect advice_for([waiting], Reading { at: noon - 30s, kg: 1000 }).on_site_kg == 19_000
 }
+
+test "loads of the same weight each keep their own arrival time" {
+  early = Report { ..samples.report("early"), arrival: noon + 5m }
+  late = Report { ..samples.report("late"), celsius: 160, arrival: noon + 40m }
+  expect advice_for(each([early, late], [late, early])).pace.speed == 1.75
+}

@@ -14,6 +14,12 @@ pub fn Reading.kg_laid_since(self, config: Config, now: Moment) -> Int {
   claim result >= 0
   claim if now <= @at { result == 0 }
 
+  // It's what the top speed lays in the reading's age, rounded up to a millisecond and then to a
+  // kilogram.
+  spec age = max(now.micros() - @at.micros(), 0)
+  claim pace.is_enough(result, config, config.max_m_per_min, age.round_up(1000))
+  claim not pace.is_enough(result - 1, config, config.max_m_per_min, age.round_up(1000))
+
   age_ms = max(now - @at, 0s).micros().ceil_div(1000)
   (config.max_m_per_min.units * config.kg_per_m.units * age_ms).ceil_div(1000 * parts_per_kg)
 }

@@ -135,6 +135,12 @@ pub spec fn is_right(pace: Pace, config: Config, supply: Supply) -> Bool {
   }
 }
 
+// Whether this much mix covers paving for this long. A speed's units are hundredths of a metre a
+// minute, and those of `kg_per_m` are tenths of a kilogram.
+pub spec fn is_enough(kg: Int, config: Config, speed: Speed, micros: Int) -> Bool {
+  kg * 10 * 100 * 60_000_000 >= config.kg_per_m.units * speed.units * micros
+}
+
 spec fn is_in_range(config: Config, speed: Speed) -> Bool {
   config.min_m_per_min <= speed <= config.max_m_per_min
 }
@@ -150,6 +156,6 @@ spec fn level(config: Config, supply: Supply, speed: Speed, second: Int) -> Int 
   supply.delivered(second) * parts_per_kg - speed.units * config.kg_per_m.units * second
 }
 
-spec fn Supply.delivered(self, second: Int) -> Int {
+pub spec fn Supply.delivered(self, second: Int) -> Int {
   @on_site_kg + @arrivals.sum(arrival => if arrival.due_s < second { Int(arrival.kg) } else { 0 })
 }
