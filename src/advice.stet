@@ -4,7 +4,7 @@ import ./convoy { Convoy, max_loads }
 import ./hopper { Reading }
 import ./load { LoadId, Report }
 import ./pace { Arrival, OnSiteKg, Pace, Supply }
-import ./screening { Exclusion, applies, is_usable }
+import ./screening { Exclusion, is_first_reason, is_usable }
 
 pub data Excluded { load: LoadId, reason: Exclusion }
 
@@ -18,30 +18,15 @@ pub data Advice {
 
 pub fn advise(config: Config, convoy: Convoy, reading: Reading, now: Moment) -> Advice {
   require not screening.is_stale(config, reading.at, now)
-
-  // The pace is worked out from the counted loads alone.
-  claim pace.is_right(result.pace, config, supply_from(config, reading, result.counted, now))
-
-  // Those are the newest reports of usable loads, and no load is among them twice.
-  claim every report in result.counted {
-    convoy.reports.get(report.load) == report and is_usable(config, report, now)
-  }
-
-  claim every i, report in result.counted {
-    every j in 0..i { result.counted[j].load != report.load }
-  }
-
-  // Every other load is named, with a reason that's true of it.
-  claim every id, report in convoy.reports {
-    result.counted.has(report) or any entry in result.excluded { entry.load == id }
-  }
-
-  claim every entry in result.excluded {
-    convoy.reports.get(entry.load) is some(report) and applies(entry.reason, config, report, now)
-  }
+  claim is_right(result, config, convoy, reading, now)
 
   var counted = List<Report>(), excluded = List<Excluded>()
   for id, report in convoy.reports {
+    invariant every done in counted { not _rest.has(done.load) }
+    invariant every done in excluded { not _rest.has(done.load) }
+    invariant counted.all_distinct(done => done.load)
+    invariant excluded.all_distinct(done => done.load)
+
     if screening.exclusion(config, report, now) is some(reason) {
       excluded.push(Excluded { load: id, reason })
     } else {
@@ -74,6 +59,50 @@ fn supply_from(config: Config, reading: Reading, loads: [Report], now: Moment) -
 
   // What was laid since the reading may have come from a waiting truck as well as from the hopper.
   Supply { on_site_kg: max(on_site_kg - reading.kg_laid_since(config, now), 0), arrivals }
+}
+
+// The rest of this file defines the claims' terms.
+
+pub spec fn is_right(
+  given: Advice,
+  config: Config,
+  convoy: Convoy,
+  reading: Reading,
+  now: Moment,
+) -> Bool {
+  accounts_for_loads(given, config, convoy, now) and any supply: Supply {
+    is_supply_of(supply, config, reading, given.counted, now)
+      and follows_from(given, config, supply)
+  }
+}
+
+// Every load is in one list, once. It's counted by its newest report if that's usable, and is
+// otherwise excluded for its first fault.
+spec fn accounts_for_loads(given: Advice, config: Config, convoy: Convoy, now: Moment) -> Bool {
+  are_usable = every report in given.counted {
+    convoy.reports.get(report.load) == report and is_usable(config, report, now)
+  }
+
+  have_reasons = every entry in given.excluded {
+    convoy.reports.get(entry.load) is some(report)
+      and is_first_reason(entry.reason, config, report, now)
+  }
+
+  are_all_named = every id, report in convoy.reports {
+    given.counted.has(report) or any entry in given.excluded { entry.load == id }
+  }
+
+  are_usable
+    and have_reasons
+    and are_all_named
+    and given.counted.all_distinct(report => report.load)
+    and given.excluded.all_distinct(entry => entry.load)
+}
+
+spec fn follows_from(given: Advice, config: Config, supply: Supply) -> Bool {
+  pace.is_right(given.pace, config, supply)
+    and pace.lasts_for(given.empty_in_s, config, supply, given.pace.speed)
+    and given.on_site_kg == supply.on_site_kg
 }
 
 // Each load that's on its way has an arrival of its own, with its own weight and time.

@@ -72,11 +72,7 @@ fn is_empty_at(config: Config, supply: Supply, speed: Speed, second: DueSeconds)
 
 // How many whole seconds the mix lasts at this speed, if no other load turns up.
 pub fn seconds_until_empty(config: Config, supply: Supply, speed: Speed) -> Int {
-  claim result >= 0 and level(config, supply, speed, result) >= 0
-  claim level(config, supply, speed, result) == 0 or level(config, supply, speed, result + 1) < 0
-  claim every arrival in supply.arrivals {
-    if arrival.due_s < result { level(config, supply, speed, arrival.due_s) > 0 }
-  }
+  claim lasts_for(result, config, supply, speed)
 
   first_late = supply.arrivals
     .filter(arrival => is_empty_at(config, supply, speed, arrival.due_s))
@@ -135,6 +131,17 @@ pub spec fn is_right(pace: Pace, config: Config, supply: Supply) -> Bool {
   }
 }
 
+// The mix runs out at this second or before the next, and not while waiting for an earlier load.
+pub spec fn lasts_for(seconds: Int, config: Config, supply: Supply, speed: Speed) -> Bool {
+  left = level(config, supply, speed, seconds)
+  seconds >= 0
+    and left >= 0
+    and (left == 0 or level(config, supply, speed, seconds + 1) < 0)
+    and every arrival in supply.arrivals {
+      if arrival.due_s < seconds { level(config, supply, speed, arrival.due_s) > 0 }
+    }
+}
+
 // Whether this much mix covers paving for this long. A speed's units are hundredths of a metre a
 // minute, and those of `kg_per_m` are tenths of a kilogram.
 pub spec fn is_enough(kg: Int, config: Config, speed: Speed, micros: Int) -> Bool {
@@ -156,6 +163,6 @@ spec fn level(config: Config, supply: Supply, speed: Speed, second: Int) -> Int 
   supply.delivered(second) * parts_per_kg - speed.units * config.kg_per_m.units * second
 }
 
-pub spec fn Supply.delivered(self, second: Int) -> Int {
+spec fn Supply.delivered(self, second: Int) -> Int {
   @on_site_kg + @arrivals.sum(arrival => if arrival.due_s < second { Int(arrival.kg) } else { 0 })
 }
