@@ -61,6 +61,73 @@ fn supply_from(config: Config, reading: Reading, loads: [Report], now: Moment) -
   Supply { on_site_kg: max(on_site_kg - reading.kg_laid_since(config, now), 0), arrivals }
 }
 
+// A crew that follows the advice isn't caught short. This goes by the reports' own weights and
+// times, to the microsecond, and supposes the worst: that the paver has gone at top speed since its
+// reading.
+pub proof fn is_never_caught_short(
+  given: Advice,
+  config: Config,
+  convoy: Convoy,
+  reading: Reading,
+  now: Moment,
+  later: Moment,
+) {
+  require is_right(given, config, convoy, reading, now)
+  require is_awaiting_load(given, now, later)
+  claim is_as_promised(given, config, reading, now, later)
+
+  prove every supply: Supply {
+    if is_supply_of(supply, config, reading, given.counted, now)
+        and follows_from(given, config, supply) {
+      is_as_promised(given, config, reading, now, later)
+    }
+  } by {
+    schedule_is_cautious(given, config, supply, reading, now, later)
+  }
+}
+
+// Every rounding leaves the schedule with less mix than there really is.
+proof fn schedule_is_cautious(
+  given: Advice,
+  config: Config,
+  supply: Supply,
+  reading: Reading,
+  now: Moment,
+  later: Moment,
+) {
+  require is_supply_of(supply, config, reading, given.counted, now)
+  require pace.is_right(given.pace, config, supply)
+  require is_awaiting_load(given, now, later)
+  claim is_as_promised(given, config, reading, now, later)
+
+  spec ahead = later.micros() - now.micros()
+  spec second = ahead.ceil_div(1_000_000)
+  spec coming = given.counted.filter(report => report.arrival > report.at)
+  spec laid = reading.kg_laid_since(config, now)
+  spec age = max(now.micros() - reading.at.micros(), 0)
+  spec top_rate = config.max_m_per_min.units * config.kg_per_m.units
+  spec rate = given.pace.speed.units * config.kg_per_m.units
+  prove any arrival in supply.arrivals { second <= arrival.due_s }
+  pace.holds_at_every_second(config, supply, given.pace, second)
+  pace.holds_at_every_second(config, supply, given.pace, 0)
+  prove supply.delivered(0) == supply.on_site_kg
+  prove supply.delivered(second)
+    <= supply.on_site_kg
+      + coming.sum(report => if report.arrival < later { Int(report.kg) } else { 0 })
+  prove arrived_kg(given.counted, later)
+    == waiting_kg(given.counted)
+      + coming.sum(report => if report.arrival < later { Int(report.kg) } else { 0 })
+  if given.pace.outlook is not :runs_dry {
+    prove supply.on_site_kg > 0
+    prove supply.delivered(second) + laid <= reading.kg + arrived_kg(given.counted, later)
+    prove top_rate * age <= top_rate * age.round_up(1000)
+    prove top_rate * age <= laid * specks_per_kg
+    prove rate * ahead <= rate * second * 1_000_000
+    prove mix_left(given, config, reading, now, later)
+      >= supply.delivered(second) * specks_per_kg - rate * second * 1_000_000
+  }
+}
+
 // The rest of this file defines the claims' terms.
 
 pub spec fn is_right(
@@ -126,4 +193,52 @@ spec fn is_supply_of(
 
 spec fn waiting_kg(loads: [Report]) -> Int {
   loads.sum(report => if report.arrival <= report.at { Int(report.kg) } else { 0 })
+}
+
+// Whether this moment is between now and the last counted load's arrival.
+spec fn is_awaiting_load(given: Advice, now: Moment, later: Moment) -> Bool {
+  any report in given.counted {
+    report.at < report.arrival and now <= later <= report.arrival
+  }
+}
+
+// There's mix left unless the crew was told that it would run dry, and the reserve is whole unless
+// they were warned.
+spec fn is_as_promised(
+  given: Advice,
+  config: Config,
+  reading: Reading,
+  now: Moment,
+  later: Moment,
+) -> Bool {
+  left = mix_left(given, config, reading, now, later)
+  match given.pace.outlook {
+    :keeps_reserve => left >= config.reserve_kg * specks_per_kg
+    :below_reserve => left > 0
+    :runs_dry => true
+    :no_load_coming => false
+  }
+}
+
+// One speck is laid in a microsecond at 0.01 metres a minute and 0.1 kg a metre.
+const specks_per_kg = 60_000_000 * 100 * 10
+
+spec fn mix_left(
+  given: Advice,
+  config: Config,
+  reading: Reading,
+  now: Moment,
+  later: Moment,
+) -> Int {
+  paved = config.max_m_per_min.units * max(now.micros() - reading.at.micros(), 0)
+    + given.pace.speed.units * (later.micros() - now.micros())
+  (reading.kg + arrived_kg(given.counted, later)) * specks_per_kg - paved * config.kg_per_m.units
+}
+
+spec fn arrived_kg(loads: [Report], by_when: Moment) -> Int {
+  loads.sum(report => if report.arrival <= report.at or report.arrival < by_when {
+    Int(report.kg)
+  } else {
+    0
+  })
 }

@@ -163,6 +163,6 @@ spec fn level(config: Config, supply: Supply, speed: Speed, second: Int) -> Int 
   supply.delivered(second) * parts_per_kg - speed.units * config.kg_per_m.units * second
 }
 
-spec fn Supply.delivered(self, second: Int) -> Int {
+pub spec fn Supply.delivered(self, second: Int) -> Int {
   @on_site_kg + @arrivals.sum(arrival => if arrival.due_s < second { Int(arrival.kg) } else { 0 })
 }
