@@ -56,12 +56,10 @@ pub fn Convoy.record_load(edit self, report: Report, now: Moment) -> Receipt fai
   claim if succeeds { (old self).gives_receipt(result, report, now) }
   claim if fails refusal { (old self).refuses_load(refusal, report, now) }
   claim if succeeds and result is :recorded {
-    @reports.get(report.load) == report
+    has_noted_load(old self, self, report)
   } else {
     identical(self, old self)
   }
-
-  claim @reading == old @reading and @tipped == old @tipped
 
   // A newer report is never passed over without a refusal, unless its load has been tipped.
   claim if succeeds and not @tipped.has(report.load) {
@@ -72,8 +70,6 @@ pub fn Convoy.record_load(edit self, report: Report, now: Moment) -> Receipt fai
   claim every id, held in old @reports {
     @reports.get(id) == held or (id == report.load and report.at > held.at)
   }
-
-  claim every id, _ in @reports { id == report.load or (old @reports).has(id) }
 
   if @tipped.has(report.load) { return :tipped }
 
@@ -187,6 +183,13 @@ pub spec fn Convoy.refuses_load(self, refusal: Refusal, report: Report, now: Mom
       is_timely(report.at, now) and held is some(kept) and kept.at == report.at and kept != report
     :full => is_timely(report.at, now) and held is none and @reports.size == 500
     :stale_reading => false
+  }
+}
+
+// This report is now its load's, and nothing else has changed.
+pub spec fn has_noted_load(before: Convoy, after: Convoy, report: Report) -> Bool {
+  after.reading == before.reading and after.tipped == before.tipped and every id: LoadId {
+    after.reports.get(id) == if id == report.load { report } else { before.reports.get(id) }
   }
 }
 

@@ -2,10 +2,11 @@
 import json { Json }
 import ./advice { Advice, Excluded }
 import ./config { Config, Speed }
-import ./convoy { Convoy, Receipt }
+import ./convoy { Convoy, Receipt, Refusal, has_noted_hopper, has_noted_load }
 import ./hopper { HopperKg, Reading }
 import ./load { LoadId, Report }
 import ./pace { OnSiteKg, Outlook }
+import ./screening
 
 pub const max_request_bytes = 8192
 
@@ -36,6 +37,24 @@ data AdviceReply {
 
 // Acts on one datagram, and returns the reply. There's none if it isn't meant for this server.
 pub fn answer(config: Config, edit convoy: Convoy, datagram: [u8], now: Moment) -> Text? {
+  // Every request is acted on, and what's sent back is the JSON of the right reply.
+  claim if json.decode_strict<Request>(datagram) returns request {
+    result is some(text) and any reply: Reply {
+      json.spells(text, reply)
+        and is_right(reply, config, request, without_old(old convoy, now), convoy, now)
+    }
+  }
+
+  // Anything else changes nothing, and is never acknowledged or given advice.
+  claim if json.decode_strict<Request>(datagram) fails _ {
+    identical(convoy, old convoy)
+      and if result is some(text) {
+        any refused: Refused {
+          json.spells(text, Reply.refused(refused)) and refused.reason == "malformed"
+        }
+      }
+  }
+
   request = json.decode_strict<Request>(datagram) catch e {
     if not has_request_type(datagram) { return none }
     return refusal_text("malformed", "{e}")
@@ -48,7 +67,15 @@ pub fn answer(config: Config, edit convoy: Convoy, datagram: [u8], now: Moment) 
   json.encode(reply)
 }
 
-fn apply(config: Config, edit convoy: Convoy, request: Request, now: Moment) -> Reply {
+fn apply(config: Config, edit convoy: Convoy, request: Request, now: Moment) -> Reply
+    fails Refusal {
+  spec before = without_old(old convoy, now)
+  claim if succeeds {
+    result is not :refused(_) and is_right(result, config, request, before, convoy, now)
+  }
+
+  claim if fails refusal { is_refused(refusal, config, request, before, convoy, now) }
+
   convoy.forget_old(now)
   match request {
     :load(report) => {
@@ -96,5 +123,85 @@ fn has_request_type(datagram: [u8]) -> Bool {
 }
 
 fn refusal_text(reason: Str, message: Str) -> Text {
+  claim json.spells(result, Reply.refused(Refused { reason, message }))
+
   json.encode(Reply.refused(Refused { reason, message }))
+}
+
+// The rest of this file defines the claims' terms.
+
+spec fn without_old(convoy: Convoy, now: Moment) -> Convoy {
+  var kept = convoy
+  kept.forget_old(now)
+  kept
+}
+
+// Whether a request should get this reply, and take the convoy from `before` to `after`.
+spec fn is_right(
+  reply: Reply,
+  config: Config,
+  request: Request,
+  before: Convoy,
+  after: Convoy,
+  now: Moment,
+) -> Bool {
+  match reply {
+    :ack(ack) => request is :load(report)
+      and ack.load == report.load
+      and ack.at == report.at
+      and before.gives_receipt(ack.status, report, now)
+      and if ack.status is :recorded {
+        has_noted_load(before, after, report)
+      } else {
+        identical(after, before)
+      }
+    :advice(sent) => request is :hopper(report)
+      and has_accepted(report, before, after, now)
+      and after.reading is some(reading)
+      and not screening.is_future_dated(reading.at, now)
+      and sent.at == now
+      and any given: Advice {
+        advice.is_right(given, config, after, reading, now) and conveys(sent, given)
+      }
+    :refused(refused) => any refusal: Refusal {
+      refused.reason == refusal.name and is_refused(refusal, config, request, before, after, now)
+    }
+  }
+}
+
+// A refusal changes nothing, unless it's only the advice that was withheld.
+spec fn is_refused(
+  refusal: Refusal,
+  config: Config,
+  request: Request,
+  before: Convoy,
+  after: Convoy,
+  now: Moment,
+) -> Bool {
+  match request {
+    :load(report) => before.refuses_load(refusal, report, now) and identical(after, before)
+    :hopper(report) => {
+      reading = Reading { at: report.at, kg: report.kg }
+      (before.refuses_hopper(refusal, reading, report.tipped, now) and identical(after, before))
+        or (has_accepted(report, before, after, now)
+          and after.withholds_advice(refusal, config, now))
+    }
+  }
+}
+
+spec fn has_accepted(report: HopperReport, before: Convoy, after: Convoy, now: Moment) -> Bool {
+  reading = Reading { at: report.at, kg: report.kg }
+  has_noted_hopper(before, after, reading, report.tipped, now) and every refusal: Refusal {
+    not before.refuses_hopper(refusal, reading, report.tipped, now)
+  }
+}
+
+// This leaves out the message, whose wording is only tested.
+spec fn conveys(sent: AdviceReply, given: Advice) -> Bool {
+  sent.status == given.pace.outlook
+    and sent.m_per_min == given.pace.speed
+    and sent.empty_in_s == given.empty_in_s
+    and sent.on_site_kg == given.on_site_kg
+    and sent.counted == given.counted.map(report => report.load)
+    and sent.excluded == given.excluded
 }

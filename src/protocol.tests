@@ -92,6 +92,16 @@ test "a hopper report that was overtaken is answered from the newer one" {
   expect advice_after([load_request, hopper_request, older]).on_site_kg == 10_000
 }
 
+test "a stale hopper report gets no advice, but its tipped loads stop counting" {
+  stale = `{"type":"hopper","at":"2027-01-06T11:57:59Z","kg":25000,"tipped":["A"]}`
+  expect first_answer(stale)
+    == `{"type":"refused","reason":"stale_reading",`
+      + `"message":"The newest hopper reading is too old to advise on. Check the clocks."}`
+
+  given = advice_after([load_request, stale, hopper_request])
+  expect given.counted.is_empty() and given.excluded.is_empty()
+}
+
 // A is tipped, B is held up, C turns out to be cold, and D goes quiet.
 fn story() -> List<Text> {
   earlier = noon - 30s
