@@ -13,6 +13,9 @@ import ./config { Config }
 import ./convoy { Convoy }
 import ./protocol
 
+// Nothing but `serve` sends a reply.
+claim never uses Udp.reply except [serve]
+
 data Options is cli.Cli {
   listen: net.Address,  // where the trucks and the paver send their datagrams
   config: cli.File,     // the crew's settings for this job, in JSON
@@ -21,6 +24,22 @@ data Options is cli.Cli {
 // One task owns the convoy and answers each datagram in turn, since no answer waits for anything.
 // Returns true if it was canceled, and false if the socket failed.
 fn serve(socket: net.Socket, config: Config) -> Bool {
+  // The datagram that has just come is answered with the crew's config, and the clock's time.
+  claim before protocol.answer(job, _, request, now) {
+    job == config
+      and last Clock.now returned now
+      and last Udp.receive(_, received, _) returned :ok(_, _)
+      and received == request
+  }
+
+  // What's sent is that answer, and it goes to whoever sent that datagram.
+  claim before Udp.reply(_, to, sent) {
+    last Udp.receive returned :ok(_, sender)
+      and sender == to
+      and last protocol.answer returned some(reply)
+      and reply.bytes == sent
+  }
+
   var convoy = Convoy()
   loop {
     var datagram = List<u8>()
