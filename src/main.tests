@@ -101,3 +101,17 @@ test "a tipped load's id stays used for a shift, and is free the next day" {
     expect field(send("truck", load_report("A", 10m)), "status") == "recorded"
   })
 }
+
+test "when trucks and the paver all send at once, the newest reports win and no load doubles" {
+  with_server(() => {
+    older = [load_report("A", 1m), load_report("B", 2m), hopper_report(3000)]
+    wait(10s)
+    newer = [load_report("A", 1m), load_report("B", 20m), hopper_report(22_000, ["A"])]
+    sent = older[..] + newer + older + newer
+    _ = simulate(only: [], () => tasks.map_index(sent.size, n => send("radio-{n}", sent[n])))
+
+    advice = send("paver", hopper_report(22_000))
+    expect field(advice, "message") == "Pave at 2.50 m/min."
+    expect advice.contains(`"counted":["B"],"excluded":[]`)
+  })
+}

@@ -1,0 +1,122 @@
+// Generated datagrams, and their replies in a form that's easy to compare. Each field has just a
+// few values, on both sides of the limits in NOTES.md, so that reports often meet and tie.
+import json
+import ./convoy { Convoy }
+import ./protocol
+import ./samples
+
+pub type Truck = a | b | c
+
+// How long after its report a truck is due.
+pub table Trip | span: Duration {
+  medium       | 10m
+  short        | 5m + 1us
+  waiting      | 0s
+  long         | 60m
+  near         | 30s
+  off_table    | 60m + 1us
+}
+
+pub table Heat | celsius: Int {
+  hot          | 170
+  warm         | 138
+  cool         | 131
+}
+
+pub table Weight | kg: Int {
+  full           | 20_000
+  part           | 6000
+  scrap          | 700
+}
+
+pub data Load { truck: Truck, trip: Trip, heat: Heat, weight: Weight }
+pub type Message = load(Load) | hopper(Weight, Truck?)
+pub data Datagram { at: Moment, message: Message }
+
+pub fn Datagram.json(self) -> Text {
+  dated = json.object().put("at", @at)
+  match @message {
+    :load(load) => dated
+      .put("type", "load")
+      .put("load", load.truck.name)
+      .put("kg", load.weight.kg)
+      .put("celsius", load.heat.celsius)
+      .put("arrival", @at + load.trip.span)
+      .finish()
+    :hopper(weight, tipped) => {
+      ids: List<Text> = if tipped is some(truck) { [truck.name] } else { [] }
+      dated.put("type", "hopper").put("kg", weight.kg).put("tipped", ids).finish()
+    }
+  }
+}
+
+pub type Outcome = ack(Text) | refused(Text) | advice(Summary)
+
+// The lists are sorted, since their order isn't promised.
+pub data Summary {
+  status: Text,
+  cm_per_min: Int,
+  empty_in_s: Int,
+  on_site_kg: Int,
+  counted: List<Text>,
+  excluded: List<(Text, Text)>,
+}
+
+pub fn deliver(edit convoy: Convoy, datagram: Datagram, now: Moment) -> Outcome {
+  text = protocol.answer(samples.job(), edit convoy, datagram.json(), now) else panic("no reply")
+  reply = json.parse(text)
+  match reply.at("type").text() {
+    "ack" => :ack(reply.at("status").text())
+    "refused" => :refused(reply.at("reason").text())
+    else => :advice(Summary {
+      status: reply.at("status").text(),
+      cm_per_min: reply.at("m_per_min").decimal(0, 10_000, 2),
+      empty_in_s: reply.at("empty_in_s").int(),
+      on_site_kg: reply.at("on_site_kg").int(),
+      counted: reply.at("counted").decode<List<Text>>().sorted(),
+      excluded: reply.at("excluded")
+        .list(f: entry => (entry.at("load").text(), entry.at("reason").text()))
+        .sorted(),
+    })
+  }
+}
+
+// A report that's made some time before the end, and reaches the server once or more. Each delay is
+// in 255ths of the time that's left.
+data Journey { message: Message, age: u8, delay: u8, repeats: Delays }
+type Delays = List<u8> where it.size <= 3
+type Journeys = List<Journey> where it.size <= 30
+
+// Delivers each datagram at its time, and then asks twice at the end: with a reading that's too old
+// to matter, and with a new one.
+fn final_advice(deliveries: [(Moment, Datagram)], end: Moment) -> List<Outcome> {
+  var convoy = Convoy()
+  for (now, datagram) in deliveries.sorted_by(((now, _)) => now) {
+    _ = deliver(edit convoy, datagram, now)
+  }
+
+  [
+    deliver(edit convoy, Datagram { at: end - 24h, message: :hopper(:full, none) }, end),
+    deliver(edit convoy, Datagram { at: end, message: :hopper(:part, none) }, end),
+  ]
+}
+
+test "however any reports are delayed, repeated and reordered, the advice ends up the same" (
+  journeys: Journeys,
+) {
+  end = samples.noon
+  var prompt = List<(Moment, Datagram)>(), muddled = List<(Moment, Datagram)>()
+  for n, journey in journeys {
+    // Most are fresh at the end, and some are stale or forgotten. No two have the same time, since
+    // the first of those to arrive would win.
+    unit = if journey.age % 4 == 3 { 1m } else { 500ms }
+    at = end - unit * journey.age - 1us * (n + 1)
+    datagram = Datagram { at, message: journey.message }
+    prompt.push((at, datagram))
+    for delay in journey.repeats + [journey.delay] {
+      muddled.push((at + (end - at) * delay / 255, datagram))
+    }
+  }
+
+  expect final_advice(muddled, end) == final_advice(prompt, end)
+}
