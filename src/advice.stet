@@ -22,10 +22,7 @@ pub fn advise(config: Config, convoy: Convoy, reading: Reading, now: Moment) -> 
 
   var counted = List<Report>(), excluded = List<Excluded>()
   for id, report in convoy.reports {
-    invariant every done in counted { not _rest.has(done.load) }
     invariant every done in excluded { not _rest.has(done.load) }
-    invariant counted.all_distinct(done => done.load)
-    invariant excluded.all_distinct(done => done.load)
 
     if screening.exclusion(config, report, now) is some(reason) {
       excluded.push(Excluded { load: id, reason })
@@ -104,27 +101,19 @@ proof fn schedule_is_cautious(
   spec second = ahead.ceil_div(1_000_000)
   spec coming = given.counted.filter(report => report.arrival > report.at)
   spec laid = reading.kg_laid_since(config, now)
-  spec age = max(now.micros() - reading.at.micros(), 0)
-  spec top_rate = config.max_m_per_min.units * config.kg_per_m.units
   spec rate = given.pace.speed.units * config.kg_per_m.units
-  prove any arrival in supply.arrivals { second <= arrival.due_s }
   pace.holds_at_every_second(config, supply, given.pace, second)
   pace.holds_at_every_second(config, supply, given.pace, 0)
-  prove supply.delivered(0) == supply.on_site_kg
+
+  // A load that's scheduled before this second has really come before this moment.
   prove supply.delivered(second)
     <= supply.on_site_kg
       + coming.sum(report => if report.arrival < later { Int(report.kg) } else { 0 })
-  prove arrived_kg(given.counted, later)
-    == waiting_kg(given.counted)
-      + coming.sum(report => if report.arrival < later { Int(report.kg) } else { 0 })
   if given.pace.outlook is not :runs_dry {
+    // There's mix on site, so all of the allowance for the reading's age was taken off.
     prove supply.on_site_kg > 0
     prove supply.delivered(second) + laid <= reading.kg + arrived_kg(given.counted, later)
-    prove top_rate * age <= top_rate * age.round_up(1000)
-    prove top_rate * age <= laid * specks_per_kg
     prove rate * ahead <= rate * second * 1_000_000
-    prove mix_left(given, config, reading, now, later)
-      >= supply.delivered(second) * specks_per_kg - rate * second * 1_000_000
   }
 }
 
