@@ -23,10 +23,12 @@
 - A load with several faults gets the first of `stale`, `future_dated`, `overdue`, `past_cooling_table` and `too_cold`.
 - Tipping takes no time and the hopper has no capacity, so a usable truck that is waiting counts as mix in the hopper, reserve included.
 - Advice always comes from the newest hopper reading, less what the top speed would have laid since. If that reading is stale, the reply is `stale_reading`, though the tipped loads are still noted.
-- A report dated more than 5 seconds ahead of the server is refused as `future_dated`. One that differs from the held report but has the same `at` is refused as `conflict`.
+- A report dated more than 5 seconds ahead of the server is refused as `future_dated`. One that differs from the held report but has the same `at` is refused as `conflict`. Hopper reports are compared by `kg` alone.
+- A hopper report that's dated ahead, conflicts or doesn't fit changes nothing, so its tipped loads aren't noted.
 - A refused truck report changes nothing, and doesn't appear in the advice. The load's earlier report stands until it's stale.
 - A load is forgotten two hours after its newest report, and a report that old is refused as `too_old`.
-- A tipped load appears in neither list of the advice. Its id can be used again 12 hours after the paver last named it.
+- A tipped load appears in neither list of the advice. Its id can be used again 12 hours after the paver last named it. That's counted from when the datagram came, even if it was a late copy.
+- A truck's report on a tipped load is answered with `tipped`, whatever its date.
 - There's no message to cancel a load. It goes stale, or the paver can name it as tipped.
-- The server tracks up to 500 loads and remembers up to 10,000 tipped ones. A report that would add more is refused as `full`.
+- The server tracks up to 500 loads and remembers up to 10,000 tipped ones. A report that would add more is refused as `full`. An id that's named twice counts once.
 - A load or a hopper holds at most 100 tonnes, and temperatures run from 0 to 400 °C.
