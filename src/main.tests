@@ -115,3 +115,39 @@ test "when trucks and the paver all send at once, the newest reports win and no 
     expect advice.contains(`"counted":["B"],"excluded":[]`)
   })
 }
+
+test "a copy of yesterday's hopper report doesn't take away today's load with the same id" {
+  with_server(() => {
+    yesterday = hopper_report(22_000, ["A"])
+    _ = send("paver", yesterday)
+    move_clock(each(13h, 24h))
+    expect field(send("truck", load_report("A", 10m)), "status") == "recorded"
+    _ = send("paver", yesterday)
+
+    expect send("paver", hopper_report(10_000)).contains(`"counted":["A"]`)
+    expect field(send("truck", load_report("A", 9m)), "status") == "recorded"
+  })
+}
+
+test "a copy of a hopper report doesn't keep an id in use for longer" {
+  with_server(() => {
+    report = hopper_report(22_000, ["A"])
+    _ = send("paver", report)
+    move_clock(11h)
+    _ = send("paver", report)
+    move_clock(2h)
+    expect field(send("truck", load_report("A", 10m)), "status") == "recorded"
+  })
+}
+
+test "a copy of a report that was answered with `tipped` doesn't bring its load back" {
+  with_server(() => {
+    _ = send("paver", hopper_report(22_000, ["A"]))
+    move_clock(12h - 30s)
+    report = load_report("A", 0s)
+    expect field(send("truck", report), "status") == "tipped"
+    move_clock(1m)
+    _ = send("truck", report)
+    expect send("paver", hopper_report(10_000)).contains(`"counted":[],"excluded":[]`)
+  })
+}
