@@ -100,6 +100,11 @@ pub fn Convoy.record_hopper(edit self, reading: Reading, tipped: [LoadId], now: 
 
   claim if succeeds { has_noted_hopper(old self, self, reading, tipped, now) }
 
+  // However late this comes, it takes away no report that may be about a later load with that id.
+  claim every id, held in old @reports {
+    @reports.get(id) == held or (tipped.has(id) and held.at - reading.at <= 12h)
+  }
+
   if screening.is_future_dated(reading.at, now) { fail :future_dated }
 
   named = Set.of(tipped).keys()  // A load that's named twice takes the room of one.

@@ -83,7 +83,8 @@ pub fn deliver(edit convoy: Convoy, datagram: Datagram, now: Moment) -> Outcome 
 
 // A report that's made some time before the end, and reaches the server once or more. Each delay is
 // in 255ths of the time that's left.
-data Journey { message: Message, age: u8, delay: u8, repeats: Delays }
+data Journey { message: Message, shifts_ago: Shifts, age: u8, delay: u8, repeats: Delays }
+type Shifts = Int where 0 <= it <= 2
 type Delays = List<u8> where it.size <= 3
 type Journeys = List<Journey> where it.size <= 30
 
@@ -105,12 +106,15 @@ test "however any reports are delayed, repeated and reordered, the advice ends u
   journeys: Journeys,
 ) {
   end = samples.noon
+
+  // The reports are made close together, or over so long that ids are reused.
+  shift = each(0s, 12h)
   var prompt = List<(Moment, Datagram)>(), muddled = List<(Moment, Datagram)>()
   for n, journey in journeys {
-    // Most are fresh at the end, and some are stale or forgotten. No two have the same time, since
-    // the first of those to arrive would win.
+    // Most of the last shift's are fresh at the end, and some are stale or forgotten. No two have
+    // the same time, since the first of those to arrive would win.
     unit = if journey.age % 4 == 3 { 1m } else { 500ms }
-    at = end - unit * journey.age - 1us * (n + 1)
+    at = end - shift * journey.shifts_ago - unit * journey.age - 1us * (n + 1)
     datagram = Datagram { at, message: journey.message }
     prompt.push((at, datagram))
     for delay in journey.repeats + [journey.delay] {
