@@ -14,7 +14,7 @@
 3. A load never counts if its report is stale or its mix will arrive too cold.
 4. The advice names each load that was left out, and says why.
 5. No load counts twice, however often or late its datagrams come, and not once it's in the hopper.
-6. An older report never replaces a newer one, from a truck or from the paver.
+6. An older report never replaces a newer one, from a truck or from the paver. Nor does an old hopper report take away a later load that has the same id.
 7. No datagram stops the server.
 
 ## Other rules
@@ -27,8 +27,8 @@
 - A hopper report that's dated ahead, conflicts or doesn't fit changes nothing, so its tipped loads aren't noted.
 - A refused truck report changes nothing, and doesn't appear in the advice. The load's earlier report stands until it's stale.
 - A load is forgotten two hours after its newest report, and a report that old is refused as `too_old`.
-- A tipped load appears in neither list of the advice. Its id can be used again 12 hours after the paver last named it. That's counted from when the datagram came, even if it was a late copy.
-- A truck's report on a tipped load is answered with `tipped`, whatever its date.
+- A tipped load appears in neither list of the advice. Its id can be used again in reports dated over 12 hours after the newest hopper report that named it. Those times are each report's `at`, and not when its datagram came.
+- A truck's report on a tipped load is answered with `tipped`, even if it's dated ahead or too old.
 - There's no message to cancel a load. It goes stale, or the paver can name it as tipped.
-- The server tracks up to 500 loads and remembers up to 10,000 tipped ones. A report that would add more is refused as `full`. An id that's named twice counts once.
+- The server tracks up to 500 loads and remembers up to 10,000 tipped ones, each for 14 hours after it was last named. A report that would add more is refused as `full`. An id that's named twice counts once.
 - A load or a hopper holds at most 100 tonnes, and temperatures run from 0 to 400 °C.

@@ -14,18 +14,21 @@ const max_tipped = 10_000
 const report_lifetime = 2h
 
 // A shift, since a truck may go on reporting a load that it has tipped.
-const tipped_lifetime = 12h
+const tip_span = 12h
+
+// By then, every report that the tip covers is too old to be accepted.
+const tip_lifetime = tip_span + report_lifetime
 
 pub type Convoy {
   pub readonly reports: Map<LoadId, Report> = Map(),
   pub readonly reading: Reading? = none,
-  pub readonly tipped: Map<LoadId, Moment> = Map(),  // when the paver last named each
+  pub readonly tipped: Map<LoadId, Moment> = Map(),  // the newest `at` that has named each
 }
   claim @reports.size <= max_loads and @tipped.size <= max_tipped
   // Each report is under its own load's id, so no load has two.
   claim every id, report in @reports { report.load == id }
   // No load is both in the hopper and on its way.
-  claim every id, _ in @reports { not @tipped.has(id) }
+  claim every _, report in @reports { not @was_tipped(report) }
   // No method, even one that's added later, replaces a reading or a report except by a newer one.
   claim every method {
     if old @reading is some(held) {
@@ -51,6 +54,10 @@ pub table Refusal | message: Str {
   stale_reading   | "The newest hopper reading is too old to advise on. Check the clocks."
 }
 
+// Whether a tip of this report's id is about the same load, and not an earlier one with that id.
+// Only the senders' times decide, so it doesn't matter when either datagram comes, or how often.
+fn covers(named_at: Moment, report: Report) -> Bool { report.at - named_at <= tip_span }
+
 // Keeps a truck's report, if it's the newest for its load.
 pub fn Convoy.record_load(edit self, report: Report, now: Moment) -> Receipt fails Refusal {
   claim if succeeds { (old self).gives_receipt(result, report, now) }
@@ -62,7 +69,7 @@ pub fn Convoy.record_load(edit self, report: Report, now: Moment) -> Receipt fai
   }
 
   // A newer report is never passed over without a refusal, unless its load has been tipped.
-  claim if succeeds and not @tipped.has(report.load) {
+  claim if succeeds and not @was_tipped(report) {
     @reports.get(report.load) is some(kept) and kept.at >= report.at
   }
 
@@ -71,7 +78,7 @@ pub fn Convoy.record_load(edit self, report: Report, now: Moment) -> Receipt fai
     @reports.get(id) == held or (id == report.load and report.at > held.at)
   }
 
-  if @tipped.has(report.load) { return :tipped }
+  if @tipped.get(report.load) is some(named_at) and covers(named_at, report) { return :tipped }
 
   // Such a report would outrank every honest one that followed it.
   if screening.is_future_dated(report.at, now) { fail :future_dated }
@@ -98,7 +105,7 @@ pub fn Convoy.record_hopper(edit self, reading: Reading, tipped: [LoadId], now: 
     (old self).refuses_hopper(refusal, reading, tipped, now) and identical(self, old self)
   }
 
-  claim if succeeds { has_noted_hopper(old self, self, reading, tipped, now) }
+  claim if succeeds { has_noted_hopper(old self, self, reading, tipped) }
 
   // However late this comes, it takes away no report that may be about a later load with that id.
   claim every id, held in old @reports {
@@ -122,12 +129,12 @@ pub fn Convoy.record_hopper(edit self, reading: Reading, tipped: [LoadId], now: 
 
   for done, id in named {
     invariant every known, _ in old @tipped { @tipped.has(known) }
-    invariant has_noted_hopper(old self, self, reading, named[..done], now)
+    invariant has_noted_hopper(old self, self, reading, named[..done])
     invariant @tipped.size
       <= (old @tipped).size + named[..done].count(other => not (old @tipped).has(other))
 
-    @reports.swap_remove(id)
-    @tipped[id] = now
+    if @reports.get(id) is some(held) and covers(reading.at, held) { @reports.swap_remove(id) }
+    @tipped[id] = max(reading.at, @tipped.get(id) else reading.at)
   }
 }
 
@@ -153,35 +160,40 @@ pub fn Convoy.forget_old(edit self, now: Moment) {
     @reports.has(id) or every config: Config { screening.is_stale(config, report.at, now) }
   }
 
-  // A report is kept for just two hours, and a tipped load for just twelve.
+  // A report is kept for just two hours, and a tipped load for just fourteen.
   claim every id, report in old @reports { @reports.has(id) == (now - report.at <= 2h) }
-  claim every id, named_at in old @tipped { @tipped.has(id) == (now - named_at <= 12h) }
+  claim every id, named_at in old @tipped { @tipped.has(id) == (now - named_at <= 14h) }
   claim every id, named_at in @tipped { (old @tipped).get(id) == named_at }
   claim @reading == old @reading
 
   @reports.retain((_, report) => now - report.at <= report_lifetime)
-  @tipped.retain((_, named_at) => now - named_at <= tipped_lifetime)
+  @tipped.retain((_, named_at) => now - named_at <= tip_lifetime)
 }
 
 // The rest of this file defines the claims' terms. They spell out the limits in NOTES.md, so that a
 // slip in a constant above can't change both sides.
 
+// The paver named this load after the report was made, or no more than 12 hours before.
+spec fn Convoy.was_tipped(self, report: Report) -> Bool {
+  @tipped.get(report.load) is some(named_at) and report.at - named_at <= 12h
+}
+
 // When a truck gets each receipt. Just one receipt or refusal fits any report.
 pub spec fn Convoy.gives_receipt(self, receipt: Receipt, report: Report, now: Moment) -> Bool {
   held = @reports.get(report.load)
-  is_heard = not @tipped.has(report.load) and is_timely(report.at, now)
+  is_heard = not @was_tipped(report) and is_timely(report.at, now)
   match receipt {
     :recorded => is_heard
       and if held is some(kept) { kept.at < report.at } else { @reports.size < 500 }
     :duplicate => is_heard and held == report
     :superseded => is_heard and held is some(kept) and kept.at > report.at
-    :tipped => @tipped.has(report.load)
+    :tipped => @was_tipped(report)
   }
 }
 
 pub spec fn Convoy.refuses_load(self, refusal: Refusal, report: Report, now: Moment) -> Bool {
   held = @reports.get(report.load)
-  not @tipped.has(report.load) and match refusal {
+  not @was_tipped(report) and match refusal {
     :future_dated => report.at - now > 5s
     :too_old => now - report.at > 2h
     :conflict =>
@@ -220,23 +232,24 @@ pub spec fn Convoy.refuses_hopper(
   }
 }
 
-// The newest reading is held, and each named load is off the road, and tipped as of now. No other
-// load has changed.
+// The newest reading is held, and each named load is tipped as of the newest report to name it. The
+// reports on those loads are gone, and no other load has changed.
 pub spec fn has_noted_hopper(
   before: Convoy,
   after: Convoy,
   reading: Reading,
   tipped: [LoadId],
-  now: Moment,
 ) -> Bool {
   newest = if before.reading is some(held) and held.at >= reading.at { held } else { reading }
   after.reading == newest and every id: LoadId {
-    if tipped.has(id) {
-      after.tipped.get(id) == now and not after.reports.has(id)
-    } else {
-      after.tipped.get(id) == before.tipped.get(id)
-        and after.reports.get(id) == before.reports.get(id)
-    }
+    is_news = tipped.has(id) and not (before.tipped.get(id) is some(at) and at >= reading.at)
+    is_gone = before.reports.get(id) is some(report) and after.was_tipped(report)
+    after.tipped.get(id) == (if is_news { reading.at } else { before.tipped.get(id) })
+      and if is_gone {
+        not after.reports.has(id)
+      } else {
+        after.reports.get(id) == before.reports.get(id)
+      }
   }
 }
 

@@ -82,12 +82,24 @@ test "a load that's named twice in one report takes the room of one" {
   expect convoy.tipped.size == max_tipped
 }
 
-test "a tipped load is remembered for 12 hours after the paver last named it" {
+test "a tipped load is remembered for 14 hours after the paver last named it" {
   var convoy = Convoy()
   convoy.record_hopper(Reading { at: noon, kg: 5000 }, ["A", "B"], noon)
   convoy.record_hopper(Reading { at: noon + 6h, kg: 5000 }, ["A"], noon + 6h)
-  convoy.forget_old(noon + 18h)
+  convoy.forget_old(noon + 20h)
   expect convoy.tipped.keys() == ["A"]
-  convoy.forget_old(noon + 18h + 1us)
+  convoy.forget_old(noon + 20h + 1us)
   expect convoy.tipped.is_empty()
+}
+
+test "an id is free for reports made over 12 hours after it was tipped, whichever comes first" {
+  (age, is_free) = each((12h, false), (12h + 1us, true))
+  var convoy = Convoy()
+  now = noon + 13h
+  report = samples.report("A", noon + age)
+  is_truck_first = each(true, false)
+  if is_truck_first { _ = convoy.record_load(report, now) }
+  convoy.record_hopper(Reading { at: noon, kg: 5000 }, ["A"], now)
+  if not is_truck_first { _ = convoy.record_load(report, now) }
+  expect convoy.reports.has("A") == is_free
 }

@@ -42,9 +42,13 @@ fn Model.newest(self, truck: Truck) -> Heard? {
   @loads.filter(heard => heard.load.truck == truck).max_by(heard => heard.at)
 }
 
+fn is_about(tip: (Truck, Moment), heard: Heard) -> Bool {
+  tip.0 == heard.load.truck and heard.at <= tip.1 + 12h
+}
+
 fn Model.hear(edit self, datagram: Datagram, now: Moment) -> Outcome {
   @loads.retain(heard => now - heard.at <= 2h)
-  @tips.retain(((_, named_at)) => now - named_at <= 12h)
+  @tips.retain(((_, named_at)) => now - named_at <= 14h)
   match datagram.message {
     :load(load) => @hear_truck(Heard { at: datagram.at, load }, now)
     :hopper(weight, tipped) => @hear_paver(datagram.at, weight.kg, tipped, now)
@@ -52,7 +56,7 @@ fn Model.hear(edit self, datagram: Datagram, now: Moment) -> Outcome {
 }
 
 fn Model.hear_truck(edit self, heard: Heard, now: Moment) -> Outcome {
-  if @tips.any(((truck, _)) => truck == heard.load.truck) { return :ack("tipped") }
+  if @tips.any(tip => is_about(tip, heard)) { return :ack("tipped") }
   if heard.at > now + 5s { return :refused("future_dated") }
   if heard.at < now - 2h { return :refused("too_old") }
   if @newest(heard.load.truck) is some(held) {
@@ -73,9 +77,8 @@ fn Model.hear_paver(edit self, at: Moment, kg: Int, tipped: Truck?, now: Moment)
   if newest.0 < at { newest = (at, kg) }
   @readings.push(newest)
   if tipped is some(truck) {
-    @loads.retain(heard => heard.load.truck != truck)
-    @tips.retain(((other, _)) => other != truck)
-    @tips.push((truck, now))
+    @loads.retain(heard => not is_about((truck, at), heard))
+    @tips.push((truck, at))
   }
 
   if newest.0 < now - 120s { return :refused("stale_reading") }

@@ -191,7 +191,7 @@ spec fn is_refused(
 
 spec fn has_accepted(report: HopperReport, before: Convoy, after: Convoy, now: Moment) -> Bool {
   reading = Reading { at: report.at, kg: report.kg }
-  has_noted_hopper(before, after, reading, report.tipped, now) and every refusal: Refusal {
+  has_noted_hopper(before, after, reading, report.tipped) and every refusal: Refusal {
     not before.refuses_hopper(refusal, reading, report.tipped, now)
   }
 }
