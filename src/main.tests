@@ -110,6 +110,7 @@ test "when trucks and the paver all send at once, the newest reports win and no 
     sent = older[..] + newer + older + newer
     _ = simulate(only: [], () => tasks.map_index(sent.size, n => send("radio-{n}", sent[n])))
 
+    wait(1s)  // The simulation may have left the server paused, which would age this reading.
     advice = send("paver", hopper_report(22_000))
     expect field(advice, "message") == "Pave at 2.50 m/min."
     expect advice.contains(`"counted":["B"],"excluded":[]`)
