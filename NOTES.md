@@ -13,6 +13,7 @@ The figures are for job.example.json.
 - **Should a refused report still be taken as a warning?** It isn't. If a truck's report of cold mix is refused, its earlier hot one counts until it's stale. If a hopper report is refused and the paver doesn't name its tipped loads again, they count both in the hopper and in their trucks.
 - **Should the advice list a truck that reports on a tipped load?** It doesn't. So a truck that uses one id for every trip is left out for 12 hours, and only the truck is told. One that ignores `tipped` for 12 hours counts again.
 - **What if every clock is set back?** The reports from before still rank as the newest. Set back by an hour, the server gives no advice for an hour, and then takes those reports as fresh. A restart clears it. Dropping them instead would bend rule 6.
+- **Should reports outlast a restart?** Nothing is saved. So after one, a late copy of a hot report can count for a load that was since reported cold, until its truck reports again or the copy is stale.
 - **Who may send?** The spec names no credentials, so anyone who can reach the port is believed. A stranger can also fill the server's tables, so that real reports are refused as `full`.
 
 ## Rules that must always hold
