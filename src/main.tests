@@ -152,3 +152,15 @@ test "a copy of a report that was answered with `tipped` doesn't bring its load 
     expect send("paver", hopper_report(10_000)).contains(`"counted":[],"excluded":[]`)
   })
 }
+
+test "a truck that is stuck in traffic doesn't hide that the hopper will run dry" {
+  with_server(() => {
+    _ = send("other truck", load_report("B", 10m))
+    expect field(send("truck", load_report("A", -1m)), "status") == "recorded"
+
+    advice = send("paver", hopper_report(3000))
+    expect field(advice, "status") == "runs_dry"
+    expect advice.contains(`"on_site_kg":3000,"counted":["B"]`)
+    expect advice.contains(`"excluded":[{"load":"A","reason":"overdue"}]`)
+  })
+}
