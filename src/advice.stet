@@ -20,6 +20,9 @@ pub fn advise(config: Config, convoy: Convoy, reading: Reading, now: Moment) -> 
   require not screening.is_stale(config, reading.at, now)
   claim is_right(result, config, convoy, reading, now)
 
+  // Whatever times a truck gives, its load is on site only if its newest report says so.
+  claim result.on_site_kg <= reading.kg + waiting_kg(result.counted)
+
   var counted = List<Report>(), excluded = List<Excluded>()
   for id, report in convoy.reports {
     invariant every done in excluded { not _rest.has(done.load) }
@@ -60,7 +63,7 @@ fn supply_from(config: Config, reading: Reading, loads: [Report], now: Moment) -
 
 // A crew that follows the advice isn't caught short. This goes by the reports' own weights and
 // times, to the microsecond, and supposes the worst: that the paver has gone at top speed since its
-// reading.
+// reading, and that no late truck ever comes.
 pub proof fn is_never_caught_short(
   given: Advice,
   config: Config,
@@ -92,6 +95,7 @@ proof fn schedule_is_cautious(
   now: Moment,
   later: Moment,
 ) {
+  require every report in given.counted { is_usable(config, report, now) }
   require is_supply_of(supply, config, reading, given.counted, now)
   require pace.is_right(given.pace, config, supply)
   require is_awaiting_load(given, now, later)
@@ -99,7 +103,7 @@ proof fn schedule_is_cautious(
 
   spec ahead = later.micros() - now.micros()
   spec second = ahead.ceil_div(1_000_000)
-  spec coming = given.counted.filter(report => report.arrival > report.at)
+  spec coming = given.counted.filter(report => not report.waiting)
   spec laid = reading.kg_laid_since(config, now)
   spec rate = given.pace.speed.units * config.kg_per_m.units
   pace.holds_at_every_second(config, supply, given.pace, second)
@@ -112,7 +116,7 @@ proof fn schedule_is_cautious(
   if given.pace.outlook is not :runs_dry {
     // There's mix on site, so all of the allowance for the reading's age was taken off.
     prove supply.on_site_kg > 0
-    prove supply.delivered(second) + laid <= reading.kg + arrived_kg(given.counted, later)
+    prove supply.delivered(second) + laid <= reading.kg + arrived_kg(given.counted, now, later)
     prove rate * ahead <= rate * second * 1_000_000
   }
 }
@@ -169,7 +173,7 @@ spec fn is_supply_of(
   loads: [Report],
   now: Moment,
 ) -> Bool {
-  coming = loads.filter(report => report.arrival > report.at)
+  coming = loads.filter(report => not report.waiting)
   not screening.is_stale(config, reading.at, now)
     and supply.on_site_kg
       == max(reading.kg + waiting_kg(loads) - reading.kg_laid_since(config, now), 0)
@@ -181,14 +185,12 @@ spec fn is_supply_of(
 }
 
 spec fn waiting_kg(loads: [Report]) -> Int {
-  loads.sum(report => if report.arrival <= report.at { Int(report.kg) } else { 0 })
+  loads.sum(report => if report.waiting { Int(report.kg) } else { 0 })
 }
 
 // Whether this moment is between now and the last counted load's arrival.
 spec fn is_awaiting_load(given: Advice, now: Moment, later: Moment) -> Bool {
-  any report in given.counted {
-    report.at < report.arrival and now <= later <= report.arrival
-  }
+  any report in given.counted { not report.waiting and now <= later <= report.arrival }
 }
 
 // There's mix left unless the crew was told that it would run dry, and the reserve is whole unless
@@ -221,11 +223,13 @@ spec fn mix_left(
 ) -> Int {
   paved = config.max_m_per_min.units * max(now.micros() - reading.at.micros(), 0)
     + given.pace.speed.units * (later.micros() - now.micros())
-  (reading.kg + arrived_kg(given.counted, later)) * specks_per_kg - paved * config.kg_per_m.units
+  (reading.kg + arrived_kg(given.counted, now, later)) * specks_per_kg
+    - paved * config.kg_per_m.units
 }
 
-spec fn arrived_kg(loads: [Report], by_when: Moment) -> Int {
-  loads.sum(report => if report.arrival <= report.at or report.arrival < by_when {
+// A truck that's past its time, and hasn't said that it's here, may never come.
+spec fn arrived_kg(loads: [Report], now: Moment, by_when: Moment) -> Int {
+  loads.sum(report => if report.waiting or max(now, report.at) < report.arrival < by_when {
     Int(report.kg)
   } else {
     0

@@ -18,6 +18,7 @@ pub data Report is Json {
   kg: LoadKg,
   celsius: Celsius,
   arrival: Moment,
+  waiting: Bool = false,  // whether the truck is at the paver, whatever `arrival` says
 }
 
 // Whether the truck had already reached the paver when it made this report.

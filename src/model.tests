@@ -50,7 +50,10 @@ fn Model.hear(edit self, datagram: Datagram, now: Moment) -> Outcome {
   @loads.retain(heard => now - heard.at <= 2h)
   @tips.retain(((_, named_at)) => now - named_at <= 14h)
   match datagram.message {
-    :load(load) => @hear_truck(Heard { at: datagram.at, load }, now)
+    :load(sent) => {
+      load = Load { ..sent, waiting: sent.waiting else false }
+      @hear_truck(Heard { at: datagram.at, load }, now)
+    }
     :hopper(weight, tipped) => @hear_paver(datagram.at, weight.kg, tipped, now)
   }
 }
@@ -90,9 +93,11 @@ fn fault(heard: Heard, now: Moment) -> Text? {
   trip = heard.load.trip.span
   if heard.at < now - 120s { return "stale" }
   if heard.at > now + 5s { return "future_dated" }
-  if trip > 0s and heard.at + trip <= now { return "overdue" }
 
-  cooling = max(trip, now - heard.at)
+  is_here = heard.load.waiting == true
+  if not is_here and (trip <= 0s or heard.at + trip <= now) { return "overdue" }
+
+  cooling = if is_here { now - heard.at } else { trip }
   if cooling > 60m { return "past_cooling_table" }
 
   // A degree is lost every 75 s for ten minutes, and then every two minutes.
@@ -135,7 +140,7 @@ fn Model.advise(self, hopper_kg: Int, reading_age: Duration, now: Moment) -> Sum
     }
 
     counted.push(truck.name)
-    if heard.load.trip is :waiting {
+    if heard.load.waiting == true {
       kg += heard.load.weight.kg
     } else {
       second = (heard.at + heard.load.trip.span - now).micros().ceil_div(1_000_000)

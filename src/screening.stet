@@ -41,11 +41,12 @@ pub fn exclusion(config: Config, report: Report, now: Moment) -> Exclusion? {
 // What each reason means.
 pub spec fn applies(reason: Exclusion, config: Config, report: Report, now: Moment) -> Bool {
   age = now.micros() - report.at.micros()
-  lost = cooling.loss(config.cooling, max(0s, max(report.arrival - report.at, now - report.at)))
+  trip = if report.waiting { 0s } else { report.arrival - report.at }
+  lost = cooling.loss(config.cooling, max(0s, max(trip, now - report.at)))
   match reason {
     :stale => age > config.stale_after_s * 1_000_000
     :future_dated => age < -5_000_000
-    :overdue => report.at < report.arrival <= now
+    :overdue => not report.waiting and (report.arrival <= now or report.arrival <= report.at)
     :past_cooling_table => lost is none
     :too_cold => lost is some(degrees) and report.celsius < config.min_celsius + degrees
   }

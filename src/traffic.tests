@@ -11,10 +11,11 @@ pub type Truck = a | b | c
 pub table Trip | span: Duration {
   medium       | 10m
   short        | 5m + 1us
-  waiting      | 0s
+  due          | 0s
   long         | 60m
   near         | 30s
   off_table    | 60m + 1us
+  late         | -1m
 }
 
 pub table Heat | celsius: Int {
@@ -29,20 +30,27 @@ pub table Weight | kg: Int {
   scrap          | 700
 }
 
-pub data Load { truck: Truck, trip: Trip, heat: Heat, weight: Weight }
+// If `waiting` is none, the report leaves that field out.
+pub data Load { truck: Truck, trip: Trip, heat: Heat, weight: Weight, waiting: Bool? }
 pub type Message = load(Load) | hopper(Weight, Truck?)
 pub data Datagram { at: Moment, message: Message }
 
 pub fn Datagram.json(self) -> Text {
   dated = json.object().put("at", @at)
   match @message {
-    :load(load) => dated
-      .put("type", "load")
-      .put("load", load.truck.name)
-      .put("kg", load.weight.kg)
-      .put("celsius", load.heat.celsius)
-      .put("arrival", @at + load.trip.span)
-      .finish()
+    :load(load) => {
+      report = dated
+        .put("type", "load")
+        .put("load", load.truck.name)
+        .put("kg", load.weight.kg)
+        .put("celsius", load.heat.celsius)
+        .put("arrival", @at + load.trip.span)
+      if load.waiting is some(said) {
+        report.put("waiting", said).finish()
+      } else {
+        report.finish()
+      }
+    }
     :hopper(weight, tipped) => {
       ids: List<Text> = if tipped is some(truck) { [truck.name] } else { [] }
       dated.put("type", "hopper").put("kg", weight.kg).put("tipped", ids).finish()
