@@ -2,7 +2,6 @@
 
 ## Open questions about the spec
 The figures are for job.example.json.
-- **Should a truck have to say outright that it's here?** A report whose `arrival` is no later than its `at` means that it's waiting. So a late truck that keeps sending its old estimate, or sends 1970 for an unknown one, counts as mix on site. That can turn `runs_dry` into `keeps_reserve`. A `waiting` field would stop it, but the trucks would have to send it.
 - **What if no usable load is on its way?** Read literally, every speed then keeps the reserve "until each usable load arrives", so the answer would be full speed toward an empty hopper. The server advises the slowest speed instead, and says when the mix runs out. It does so even with 60 tonnes waiting at the paver, which a higher speed would lay while it's hot.
 - **Should the advice look past the last usable load?** It doesn't, as in the spec. With 4,100 kg in the hopper and a last 700 kg due in 30 s, it's top speed and `keeps_reserve`, and only `empty_in_s` shows that the mix lasts 71 s.
 - **What if the slowest speed eats into the reserve, but doesn't empty the hopper?** The server advises the slowest speed, with a warning of its own.
@@ -18,20 +17,23 @@ The figures are for job.example.json.
 
 ## Rules that must always hold
 1. The advised speed is in the crew's range, and is the fastest that keeps the reserve in the hopper until each usable load arrives.
-2. If even the slowest speed would empty the hopper, the crew is told so.
+2. If even the slowest speed would empty the hopper, the crew is told so, however late a truck is.
 3. A load never counts if its report is stale or its mix will arrive too cold.
 4. The advice names each load that was left out, and says why.
 5. No load counts twice, however often or late its datagrams come, and not once it's in the hopper.
 6. An older report never replaces a newer one, from a truck or from the paver. Nor does an old hopper report take away a later load that has the same id.
 7. No datagram stops the server.
+8. A load is mix on site only if its newest report says that it's waiting.
 
 ## Other rules
 - Rounding errs toward safety: speeds go down to 0.01 m/min, arrivals up to a whole second, and heat loss up to 0.1 degree.
 - Mix exactly at the minimum is usable, and a report exactly at the age limit is fresh. A hopper that reaches zero just as a truck arrives has run dry.
+- `waiting` is `true` or `false`, and any other value, even `null`, is refused as `malformed`.
+- An overdue report is recorded like any other, and replaces an older one, even one that said `waiting`.
 - A load with several faults gets the first of `stale`, `future_dated`, `overdue`, `past_cooling_table` and `too_cold`.
 - Tipping takes no time and the hopper has no capacity, so a usable truck that is waiting counts as mix in the hopper, reserve included.
 - Advice always comes from the newest hopper reading, less what the top speed would have laid since. If that reading is stale, the reply is `stale_reading`, though the tipped loads are still noted.
-- A report dated more than 5 seconds ahead of the server is refused as `future_dated`. One that differs from the held report but has the same `at` is refused as `conflict`. Hopper reports are compared by `kg` alone.
+- A report dated more than 5 seconds ahead of the server is refused as `future_dated`. One that differs from the held report but has the same `at` is refused as `conflict`. That includes a difference in `waiting`, where `false` and leaving it out are the same. Hopper reports are compared by `kg` alone.
 - A hopper report that's dated ahead, conflicts or doesn't fit changes nothing, so its tipped loads aren't noted.
 - A refused truck report changes nothing, and doesn't appear in the advice. The load's earlier report stands until it's stale.
 - A load is forgotten two hours after its newest report, and a report that old is refused as `too_old`.

@@ -49,7 +49,7 @@ fn supply_from(config: Config, reading: Reading, loads: [Report], now: Moment) -
 
   var on_site_kg = Int(reading.kg), arrivals = List<Arrival>()
   for report in loads {
-    if report.is_waiting() {
+    if report.waiting {
       on_site_kg += report.kg
     } else {
       due_s = (report.arrival - now).micros().ceil_div(1_000_000)

@@ -23,7 +23,7 @@ test "stale and cold loads are named, and don't raise the speed" {
 }
 
 test "a waiting truck is as good as mix in the hopper" {
-  waiting = Report { ..samples.report("here"), arrival: noon }
+  waiting = Report { ..samples.report("here"), arrival: noon, waiting: true }
   advice = advice_for([waiting, samples.report("next")], Reading { at: noon, kg: 1000 })
   expect advice.pace == Pace { outlook: :keeps_reserve, speed: 4.75 }
 
@@ -44,7 +44,7 @@ test "a delayed reading is reduced by what the paver may have laid since" {
 }
 
 test "what the hopper couldn't have supplied since its reading comes off the waiting trucks" {
-  waiting = Report { ..samples.report("here"), arrival: noon - 1m }
+  waiting = Report { ..samples.report("here"), arrival: noon - 1m, waiting: true }
   expect advice_for([waiting], Reading { at: noon - 30s, kg: 1000 }).on_site_kg == 19_000
 }
 

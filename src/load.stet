@@ -20,6 +20,3 @@ pub data Report is Json {
   arrival: Moment,
   waiting: Bool = false,  // whether the truck is at the paver, whatever `arrival` says
 }
-
-// Whether the truck had already reached the paver when it made this report.
-pub fn Report.is_waiting(self) -> Bool { @arrival <= @at }

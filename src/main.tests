@@ -24,7 +24,7 @@ fn send(client: Str, datagram: Str) -> Text {
 fn field(reply: Str, name: Str) -> Text { json.parse(reply).at(name).text() }
 
 // A report of 20 tonnes, dated now.
-fn load_report(id: Str, due_in: Duration, celsius: Int = 150) -> Text {
+fn load_report(id: Str, due_in: Duration, celsius: Int = 150, waiting: Bool = false) -> Text {
   now = Clock.now()
   json.object()
     .put("type", "load")
@@ -33,6 +33,7 @@ fn load_report(id: Str, due_in: Duration, celsius: Int = 150) -> Text {
     .put("kg", 20_000)
     .put("celsius", celsius)
     .put("arrival", "{now + due_in}")
+    .put("waiting", waiting)
     .finish()
 }
 
@@ -145,7 +146,7 @@ test "a copy of a report that was answered with `tipped` doesn't bring its load 
   with_server(() => {
     _ = send("paver", hopper_report(22_000, ["A"]))
     move_clock(12h - 30s)
-    report = load_report("A", 0s)
+    report = load_report("A", 0s, waiting: true)
     expect field(send("truck", report), "status") == "tipped"
     move_clock(1m)
     _ = send("truck", report)

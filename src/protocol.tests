@@ -106,7 +106,7 @@ test "a stale hopper report gets no advice, but its tipped loads stop counting" 
 fn story() -> List<Text> {
   earlier = noon - 30s
   requests: List<Request> = [
-    :load(Report { ..samples.report("A", earlier), arrival: earlier }),
+    :load(Report { ..samples.report("A", earlier), arrival: earlier, waiting: true }),
     :load(Report { ..samples.report("B", earlier), arrival: noon + 1m }),
     :load(samples.report("C", earlier)),
     :load(samples.report("D", noon - 5m)),

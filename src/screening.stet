@@ -30,10 +30,12 @@ pub fn exclusion(config: Config, report: Report, now: Moment) -> Exclusion? {
   // Such a report is refused as it comes in, but the server's clock may have been set back since.
   if is_future_dated(report.at, now) { return :future_dated }
 
-  if not report.is_waiting() and report.arrival <= now { return :overdue }
+  // The truck's clock may be a little ahead of the server's.
+  present = max(now, report.at)
+  if not report.waiting and report.arrival <= present { return :overdue }
 
   // A load that is waiting at the paver goes on cooling.
-  available_at = max(report.arrival, max(now, report.at))
+  available_at = if report.waiting { present } else { report.arrival }
   lost = cooling.loss(config.cooling, available_at - report.at) else return :past_cooling_table
   if report.celsius - lost < config.min_celsius { :too_cold } else { none }
 }

@@ -17,7 +17,8 @@ test "cooling is counted from the report, and not from the question" {
 }
 
 test "a waiting load counts until it has cooled too far" {
-  waiting = Report { ..samples.report("A"), celsius: 130.8, arrival: noon - each(0s, 20m) }
+  arrival = noon + each(0s, -20m, 5m, 3h)
+  waiting = Report { ..samples.report("A"), celsius: 130.8, arrival, waiting: true }
   expect verdict(waiting, noon - 5s) is none
   expect verdict(waiting, noon + 60s) is none
   expect verdict(waiting, noon + 61s) == :too_cold
