@@ -127,3 +127,122 @@ test "however datagrams are repeated and reordered, the advice ends up the same"
   expect given.excluded.map(entry => "{entry.load} {entry.reason.name}").sorted()
     == ["C too_cold", "D stale"]
 }
+
+// A report of 20 tonnes. `waiting` is that field's JSON, or none to leave it out.
+fn truck(
+  id: Str,
+  arrival: Moment,
+  waiting: Str? = none,
+  at: Moment = noon,
+  celsius: Str = "150",
+) -> Text {
+  last_field = if waiting is some(value) { ",\"waiting\":{value}" } else { "" }
+  "\{\"type\":\"load\",\"load\":\"{id}\",\"at\":\"{at}\",\"kg\":20000,"
+    + "\"celsius\":{celsius},\"arrival\":\"{arrival}\"{last_field}}"
+}
+
+// Sends the datagrams in turn, and returns each reply's status, or its reason if it's a refusal.
+fn statuses(datagrams: [Text]) -> List<Text> {
+  var convoy = Convoy(), found = List<Text>()
+  for datagram in datagrams {
+    text = answer(job(), edit convoy, datagram, noon) else panic("no reply")
+    found.push(match json.decode<Reply>(text) {
+      :ack(ack) => ack.status.name
+      :advice(given) => given.status.name
+      :refused(refused) => refused.reason
+    })
+  }
+
+  found
+}
+
+// The advice after these datagrams, with B ten minutes away and too little in the hopper to last.
+fn advice_when_short(datagrams: [Text]) -> AdviceReply {
+  advice_after([truck("B", noon + 10m)] + datagrams + [hopper_request.replace("10000", "3000")])
+}
+
+fn expect_runs_dry(given: AdviceReply, excluded: [Excluded]) {
+  expect given.status == :runs_dry and given.m_per_min == 1 and given.empty_in_s == 450
+  expect given.on_site_kg == 3000 and given.counted == ["B"] and given.excluded == excluded
+}
+
+test "a truck that's due, and doesn't say that it's waiting, is overdue" {
+  late = truck("A", each(noon - 60s, noon, Moment.from_seconds(0)), each(none, "false"))
+  expect statuses([late]) == ["recorded"]
+  expect_runs_dry(advice_when_short([late]), [Excluded { load: "A", reason: :overdue }])
+}
+
+test "a truck that's due by its own clock is overdue, though the server's is behind" {
+  late = truck("A", noon + each(2s, 3s), at: noon + 3s)
+  expect_runs_dry(advice_when_short([late]), [Excluded { load: "A", reason: :overdue }])
+}
+
+test "a waiting truck is mix on site, whatever its arrival" {
+  (arrival, celsius) = each((noon - 60s, "150"), (noon + 300s, "131"), (noon + 3h, "131"))
+  given = advice_when_short([truck("A", arrival, "true", celsius: celsius)])
+  expect given.status == :keeps_reserve and given.m_per_min == 5.25 and given.empty_in_s == 1228
+  expect given.on_site_kg == 23_000 and given.counted == ["B", "A"] and given.excluded.is_empty()
+}
+
+test "a waiting truck doesn't count if it's cold or its report is stale" {
+  arrival = noon + each(300s, 3h)
+  cold = truck("A", arrival, "true", celsius: "129.9")
+  expect_runs_dry(advice_when_short([cold]), [Excluded { load: "A", reason: :too_cold }])
+  stale = truck("A", arrival, "true", at: noon - 121s)
+  expect_runs_dry(advice_when_short([stale]), [Excluded { load: "A", reason: :stale }])
+}
+
+test "a waiting truck that's sent back to the road stops counting as on site" {
+  waiting = truck("A", noon - 60s, "true", at: noon - 10s)
+  sent = [waiting, truck("A", noon + 300s), waiting]
+  expect statuses(sent) == ["recorded", "recorded", "superseded"]
+
+  given = advice_when_short(sent)
+  expect given.status == :below_reserve and given.m_per_min == 1 and given.empty_in_s == 6450
+  expect given.on_site_kg == 3000 and given.counted == ["B", "A"] and given.excluded.is_empty()
+}
+
+test "the newest report decides between overdue and waiting, in both directions" {
+  late = truck("A", noon - 60s, at: noon - 10s)
+  expect advice_when_short([late, truck("A", noon - 60s, "true"), late]).on_site_kg == 23_000
+
+  waiting = truck("A", noon - 60s, "true", at: noon - 10s)
+  given = advice_when_short([waiting, truck("A", noon - 60s), waiting])
+  expect_runs_dry(given, [Excluded { load: "A", reason: :overdue }])
+}
+
+test "reports of the same time conflict if only one is waiting, and false is as good as nothing" {
+  sent = [truck("A", noon - 60s), truck("A", noon - 60s, "false"), truck("A", noon - 60s, "true")]
+  expect statuses(sent) == ["recorded", "duplicate", "conflict"]
+  expect_runs_dry(advice_when_short(sent), [Excluded { load: "A", reason: :overdue }])
+}
+
+test "`waiting` is true or false, and doesn't stand in for a valid arrival" {
+  waiting = truck("A", noon, "true")
+  bad = each(
+    truck("A", noon, `"yes"`),
+    truck("A", noon, `"true"`),
+    truck("A", noon, "1"),
+    truck("A", noon, "null"),
+    waiting.replace(",\"arrival\":\"{noon}\"", ""),
+    waiting.replace("\"arrival\":\"{noon}\"", `"arrival":"here"`),
+  )
+  expect statuses([bad]) == ["malformed"]
+  expect_runs_dry(advice_when_short([bad]), [])
+}
+
+test "a truck that goes on waiting after its load is tipped doesn't count twice" {
+  hopper = json.encode(Request.hopper(HopperReport { at: noon, kg: 23_000, tipped: ["A"] }))
+  sent = [
+    truck("B", noon + 10m),
+    truck("A", noon - 60s, "true", at: noon - 10s),
+    hopper,
+    truck("A", noon - 60s, "true"),
+    hopper,
+  ]
+  expect statuses(sent) == ["recorded", "recorded", "keeps_reserve", "tipped", "keeps_reserve"]
+
+  given = advice_after(sent)
+  expect given.m_per_min == 5.25 and given.on_site_kg == 23_000
+  expect given.counted == ["B"] and given.excluded.is_empty()
+}

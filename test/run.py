@@ -42,10 +42,10 @@ def load_id(number):
     return f"{number:032}"
 
 
-def report_load(number, due_s):
+def report_load(number, due_s, **more):
     return ask(
         type="load", load=load_id(number), at=from_now(),
-        kg=100_000, celsius=400, arrival=from_now(due_s),
+        kg=100_000, celsius=400, arrival=from_now(due_s), **more,
     )
 
 
@@ -79,6 +79,14 @@ def check_largest_convoy():
     assert report_hopper()["excluded"] == [
         {"load": load_id(number), "reason": "past_cooling_table"} for number in range(MAX_LOADS)
     ]
+
+    # The most mix on site has every truck waiting. A reading that's dated ahead has no age to
+    # allow for, so the total is exact.
+    for number in range(MAX_LOADS):
+        assert report_load(number, 90_000, waiting=True)["status"] == "recorded"
+    advice = ask(type="hopper", at=from_now(4), kg=100_000)
+    assert advice["on_site_kg"] == (MAX_LOADS + 1) * 100_000, advice
+    assert advice["status"] == "no_load_coming" and len(advice["counted"]) == MAX_LOADS, advice
 
 
 check_bad_config()
