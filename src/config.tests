@@ -45,3 +45,19 @@ test "a setting may be at its limit, and no further" {
   expect json.decode_strict<Config>(at_limit) succeeds
   expect json.decode_strict<Config>(too_far) fails json.Error { .. }
 }
+
+fn with_tip_at(value: Str) -> List<u8> {
+  samples.config_json.replace(`"reserve_kg"`, "\"tip_at_kg\": {value}, \"reserve_kg\"")
+}
+
+test "tip_at_kg may be left out, or be from the reserve to 100,000" {
+  expect samples.job().tip_at_kg is none
+  kg = each(2000, 100_000)
+  expect json.decode_strict<Config>(with_tip_at("{kg}")).tip_at_kg == kg
+}
+
+test "any other tip_at_kg is refused by name" {
+  bad = with_tip_at(each("1999", "0", "100001", "4000.5", `"4000"`, "null"))
+  expect json.decode_strict<Config>(bad) fails json.Error { .. }
+  _ = json.decode_strict<Config>(bad) catch e { expect "{e}".contains("tip_at_kg") }
+}
