@@ -1,7 +1,7 @@
 // Values that several modules' tests start from.
 import json
 import ./config { Config }
-import ./load { LoadId, Report }
+import ./load { Celsius, LoadId, Report }
 
 pub const config_json: [u8] = embed "../job.example.json"
 
@@ -16,4 +16,9 @@ pub const noon = Moment.from_seconds(1_799_236_800)  // 2027-01-06T12:00:00Z
 // A report of 20 tonnes at 150 degrees, due at ten past noon.
 pub fn report(load: LoadId, at: Moment = noon) -> Report {
   Report { load, at, kg: 20_000, celsius: 150, arrival: noon + 10m }
+}
+
+// A report of 20 tonnes that are at the paver at noon.
+pub fn waiting(load: LoadId, celsius: Celsius) -> Report {
+  Report { ..report(load), celsius, waiting: true }
 }
