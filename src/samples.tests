@@ -22,3 +22,8 @@ pub fn report(load: LoadId, at: Moment = noon) -> Report {
 pub fn waiting(load: LoadId, celsius: Celsius) -> Report {
   Report { ..report(load), celsius, waiting: true }
 }
+
+// A report of 20 tonnes that are on their way at noon.
+pub fn due(load: LoadId, celsius: Celsius, due_in: Duration) -> Report {
+  Report { ..report(load), celsius, arrival: noon + due_in }
+}

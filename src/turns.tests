@@ -1,9 +1,5 @@
-import ./load { Celsius, LoadId, Report }
-import ./samples { job, noon, waiting }
-
-fn due(load: LoadId, celsius: Celsius, due_in: Duration) -> Report {
-  Report { ..samples.report(load), celsius, arrival: noon + due_in }
-}
+import ./load { Report }
+import ./samples { due, job, noon, waiting }
 
 // The hopper has room at 4 tonnes, and 40 kg are laid each second.
 fn turns_of(loads: [Report], hopper_kg: HopperKg = 10_000) -> List<(Text, Int)> {
