@@ -1,9 +1,11 @@
 // Turns a hopper reading and the trucks' reports into advice.
-import ./config { Config }
+import ./config { Config, TipAtKg }
 import ./convoy { Convoy, max_loads }
 import ./hopper { Reading }
+import ./line { Line }
 import ./load { LoadId, Report }
 import ./pace { Arrival, OnSiteKg, Pace, Supply }
+import ./planning { Site, Tip }
 import ./screening { Exclusion, is_first_reason, is_usable }
 
 pub data Excluded { load: LoadId, reason: Exclusion }
@@ -14,6 +16,7 @@ pub data Advice {
   on_site_kg: OnSiteKg,
   counted: List<Report>,
   excluded: List<Excluded>,
+  queue: List<Tip>?,  // none unless the config has `tip_at_kg`
 }
 
 pub fn advise(config: Config, convoy: Convoy, reading: Reading, now: Moment) -> Advice {
@@ -23,22 +26,58 @@ pub fn advise(config: Config, convoy: Convoy, reading: Reading, now: Moment) -> 
   // Whatever times a truck gives, its load is on site only if its newest report says so.
   claim result.on_site_kg <= reading.kg + waiting_kg(result.counted)
 
-  var counted = List<Report>(), excluded = List<Excluded>()
+  var usable = List<Report>(), excluded = List<Excluded>()
   for id, report in convoy.reports {
     invariant every done in excluded { not _rest.has(done.load) }
 
     if screening.exclusion(config, report, now) is some(reason) {
       excluded.push(Excluded { load: id, reason })
     } else {
-      counted.push(report)
+      usable.push(report)
     }
   }
 
-  supply = supply_from(config, reading, counted, now)
+  if config.tip_at_kg is some(tip_at_kg) {
+    return plan_queue(config, tip_at_kg, reading, usable, excluded, now)
+  }
+
+  supply = supply_from(config, reading, usable, now)
   chosen = pace.choose(config, supply)
   empty_in_s = pace.seconds_until_empty(config, supply, chosen.speed)
-  Advice { pace: chosen, empty_in_s, on_site_kg: supply.on_site_kg, counted, excluded }
+  on_site_kg = supply.on_site_kg
+  Advice { pace: chosen, empty_in_s, on_site_kg, counted: usable, excluded, queue: none }
 }
+
+// Only the loads that get a turn at the advised speed count.
+fn plan_queue(
+  config: Config,
+  tip_at_kg: TipAtKg,
+  reading: Reading,
+  usable: [Report],
+  unusable: [Excluded],
+  now: Moment,
+) -> Advice {
+  site = Site {
+    line: Line.of(config, usable, now),
+    hopper_kg: reading.kg,
+    tip_at_kg,
+    allowance_kg: reading.kg_laid_since(config, now),
+  }
+
+  chosen = planning.choose(config, site)
+  queue = planning.queue_at(config, site, chosen.speed, now)
+  counted = usable.filter(report => is_in(queue, report))
+  cooled = usable
+    .filter(report => not is_in(queue, report))
+    .map(report => Excluded { load: report.load, reason: :cools_in_queue })
+
+  supply = supply_from(config, reading, counted, now)
+  empty_in_s = pace.seconds_until_empty(config, supply, chosen.speed)
+  on_site_kg = supply.on_site_kg
+  Advice { pace: chosen, empty_in_s, on_site_kg, counted, excluded: unusable + cooled, queue }
+}
+
+fn is_in(queue: [Tip], report: Report) -> Bool { queue.any(tip => tip.load == report.load) }
 
 // Each load is either on site or on its way. Arrivals are rounded up, so none is expected early.
 fn supply_from(config: Config, reading: Reading, loads: [Report], now: Moment) -> Supply {

@@ -1,8 +1,10 @@
 // Chooses a speed by planning the queue at each one. A slower speed can lose a load that a faster
 // one tips in time, so no speed's outlook can be told from another's.
+import json { Json }
 import ./config { Config, MetresPerMinute, Speed, TipAtKg }
 import ./hopper { HopperKg }
-import ./line { Line }
+import ./line { Line, Second }
+import ./load { Celsius, LoadId }
 import ./pace { OnSiteKg, Outlook, Pace, parts_per_kg }
 import ./turns { Paver, Turn }
 
@@ -14,9 +16,21 @@ pub data Site {
   allowance_kg: Size,  // for the reading's age, which a plan is judged with, but made without
 }
 
-pub fn Site.turns_at(self, config: Config, speed: Speed) -> List<Turn> {
+// A turn, as the crew is told of it.
+pub data Tip is Json { load: LoadId, tip_in_s: Second, celsius: Celsius }
+
+fn Site.turns_at(self, config: Config, speed: Speed) -> List<Turn> {
   rate = speed.units * config.kg_per_m.units
   turns.plan(@line, Paver { hopper_kg: @hopper_kg, tip_at_kg: @tip_at_kg, rate })
+}
+
+pub fn queue_at(config: Config, site: Site, speed: Speed, now: Moment) -> List<Tip> {
+  site.turns_at(config, speed).map(turn => {
+    report = site.line.by_urgency[turn.rank].report
+    celsius = line.celsius_at(config, report, now, turn.second)
+      else panic("a load is hot enough at its turn")
+    Tip { load: report.load, tip_in_s: turn.second, celsius }
+  })
 }
 
 pub fn choose(config: Config, site: Site) -> Pace {

@@ -6,6 +6,7 @@ import ./convoy { Convoy, Receipt, Refusal, has_noted_hopper, has_noted_load }
 import ./hopper { HopperKg, Reading }
 import ./load { LoadId, Report }
 import ./pace { OnSiteKg, Outlook }
+import ./planning { Tip }
 import ./screening
 
 pub const max_request_bytes = 8192
@@ -33,6 +34,7 @@ data AdviceReply {
   on_site_kg: OnSiteKg,
   counted: List<LoadId>,
   excluded: List<Excluded>,
+  queue: List<Tip>? = none,  // left out unless the config has `tip_at_kg`
 }
 
 // Acts on one datagram, and returns the reply. There's none if it isn't meant for this server.
@@ -100,6 +102,7 @@ fn advice_reply(given: Advice, now: Moment) -> AdviceReply {
     on_site_kg: given.on_site_kg,
     counted: given.counted.map(report => report.load),
     excluded: given.excluded,
+    queue: given.queue,
   }
 }
 
@@ -204,4 +207,5 @@ spec fn conveys(sent: AdviceReply, given: Advice) -> Bool {
     and sent.on_site_kg == given.on_site_kg
     and sent.counted == given.counted.map(report => report.load)
     and sent.excluded == given.excluded
+    and sent.queue == given.queue
 }

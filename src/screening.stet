@@ -6,7 +6,8 @@ import ./load { Report }
 // How far a sender's clock may run ahead of the server's.
 const max_clock_lead = 5s
 
-pub type Exclusion = stale | future_dated | overdue | past_cooling_table | too_cold
+// The last of these is for a usable load that gets no turn, so only a plan can give it.
+pub type Exclusion = stale | future_dated | overdue | past_cooling_table | too_cold | cools_in_queue
 
 pub fn is_stale(config: Config, at: Moment, now: Moment) -> Bool {
   claim result == (now.micros() - at.micros() > config.stale_after_s * 1_000_000)
@@ -51,6 +52,7 @@ pub spec fn applies(reason: Exclusion, config: Config, report: Report, now: Mome
     :overdue => not report.waiting and (report.arrival <= now or report.arrival <= report.at)
     :past_cooling_table => lost is none
     :too_cold => lost is some(degrees) and report.celsius < config.min_celsius + degrees
+    :cools_in_queue => false
   }
 }
 
@@ -73,6 +75,7 @@ spec fn rank(reason: Exclusion) -> Int {
     :overdue => 3
     :past_cooling_table => 4
     :too_cold => 5
+    :cools_in_queue => 6
   }
 }
 
