@@ -87,17 +87,17 @@ fn apply(config: Config, edit convoy: Convoy, request: Request, now: Moment) -> 
     :hopper(report) => {
       convoy.record_hopper(Reading { at: report.at, kg: report.kg }, report.tipped, now)
       reading = convoy.fresh_reading(config, now)
-      :advice(advice_reply(advice.advise(config, convoy, reading, now), now))
+      :advice(advice_reply(config, advice.advise(config, convoy, reading, now), now))
     }
   }
 }
 
-fn advice_reply(given: Advice, now: Moment) -> AdviceReply {
+fn advice_reply(config: Config, given: Advice, now: Moment) -> AdviceReply {
   AdviceReply {
     at: now,
     status: given.pace.outlook,
     m_per_min: given.pace.speed,
-    message: crew_message(given),
+    message: pace_message(config, given) + queue_message(given),
     empty_in_s: given.empty_in_s,
     on_site_kg: given.on_site_kg,
     counted: given.counted.map(report => report.load),
@@ -106,15 +106,34 @@ fn advice_reply(given: Advice, now: Moment) -> AdviceReply {
   }
 }
 
-fn crew_message(given: Advice) -> Text {
+fn pace_message(config: Config, given: Advice) -> Text {
   speed = "{given.pace.speed} m/min"
-  runs_dry = "Even at the slowest speed, {speed}, the hopper will be empty in {given.empty_in_s} s"
+  is_slowest = given.pace.speed == config.min_m_per_min
+  at_speed = if is_slowest { "Even at the slowest speed, {speed}" } else { "At {speed}" }
+  runs_dry = "{at_speed}, the hopper will be empty in {given.empty_in_s} s"
+  below_reserve = "{at_speed}, the hopper will be below its reserve."
   match given.pace.outlook {
     :keeps_reserve => "Pave at {speed}."
-    :below_reserve => "Even at the slowest speed, {speed}, the hopper will be below its reserve."
+    :below_reserve if is_slowest => below_reserve
+    :below_reserve => "{below_reserve} Going slower would empty it."
     :runs_dry => "{runs_dry}, waiting for a load."
     :no_load_coming => "No usable load is on its way. {runs_dry}."
   }
+}
+
+// The sentences that follow the pace's, each with a space before it.
+fn queue_message(given: Advice) -> Text {
+  var message = ""
+  if given.queue?.first() is some(next) {
+    message.add(" Tip {next.load} next, in {next.tip_in_s} s.")
+  }
+
+  cooled = given.excluded.count(entry => entry.reason is :cools_in_queue)
+  if cooled > 0 {
+    message.add(" At this speed, {cooled.with_noun("load", "loads")} will cool in the queue.")
+  }
+
+  message
 }
 
 data Envelope { kind: Text }

@@ -139,3 +139,28 @@ test "a load that cools in one advice's queue can count in the next" {
   loads = [waiting("A", 130.1)]
   expect loads_in(reply_to(loads, [hopper(), hopper(4000, noon + 1s)])) == "(A, 0, 130.1)"
 }
+
+fn message_for(loads: [Report]) -> Text { json.parse(reply_to(loads)).at("message").text() }
+
+test "the message names the next load to tip, and says how many cool in the queue" {
+  expect message_for([waiting("A", 150), waiting("B", 140), due("C", 150, 1200s)])
+    == "Pave at 6.00 m/min. Tip B next, in 150 s."
+  expect message_for(all_waiting("A B C D E", 133) + [waiting("G", 100), due("F", 160, 1800s)])
+    == "Even at the slowest speed, 1.00 m/min, the hopper will be empty in 1500 s, waiting for a "
+      + "load. Tip F next, in 1800 s. At this speed, 5 loads will cool in the queue."
+  expect message_for([waiting("A", 130.1)])
+    == "No usable load is on its way. Even at the slowest speed, 1.00 m/min, the hopper will be "
+      + "empty in 1500 s. At this speed, 1 load will cool in the queue."
+}
+
+test "a warning calls a speed the slowest only if it is" {
+  expect message_for([due("B", 160, 1300s)])
+    == "Even at the slowest speed, 1.00 m/min, the hopper will be below its reserve. "
+      + "Tip B next, in 1300 s."
+  expect message_for([waiting("A", 138), due("B", 160, 2880s)])
+    == "At 1.50 m/min, the hopper will be below its reserve. Going slower would empty it. "
+      + "Tip A next, in 600 s."
+  expect message_for(all_waiting("A B C D E", 150))
+    == "No usable load is on its way. At 6.33 m/min, the hopper will be empty in 2606 s. "
+      + "Tip A next, in 143 s."
+}
