@@ -2,6 +2,7 @@
 """Runs the built server on a real socket, with the largest requests and replies that it allows."""
 import json
 import os
+import random
 import socket
 import subprocess
 import time
@@ -42,10 +43,10 @@ def load_id(number):
     return f"{number:032}"
 
 
-def report_load(number, due_s, **more):
+def report_load(number, due_s, kg=100_000, celsius=400, **more):
     return ask(
         type="load", load=load_id(number), at=from_now(),
-        kg=100_000, celsius=400, arrival=from_now(due_s), **more,
+        kg=kg, celsius=celsius, arrival=from_now(due_s), **more,
     )
 
 
@@ -53,10 +54,10 @@ def report_hopper(tipped=()):
     return ask(type="hopper", at=from_now(), kg=100_000, tipped=[load_id(n) for n in tipped])
 
 
-def check_bad_config():
-    write_config(cooling=[])
+def check_bad_config(name, value):
+    write_config(**{"reserve_kg": 2000, name: value})
     run = subprocess.run(COMMAND, capture_output=True, text=True, timeout=10)
-    assert run.returncode == 2 and "cooling" in run.stderr, run
+    assert run.returncode == 2 and name in run.stderr, run
 
 
 def check_largest_convoy():
@@ -89,13 +90,48 @@ def check_largest_convoy():
     assert advice["status"] == "no_load_coming" and len(advice["counted"]) == MAX_LOADS, advice
 
 
-check_bad_config()
-write_config()
-with subprocess.Popen(COMMAND, stdout=subprocess.PIPE, text=True) as server:
-    try:
-        assert server.stdout.readline() == f"listening on 127.0.0.1:{PORT}\n"
-        check_largest_convoy()
-        server.terminate()
-        assert server.wait(10) == 0
-    finally:
-        server.kill()
+def planned_advice(status):
+    started = time.monotonic()
+    advice = report_hopper()
+    took = time.monotonic() - started
+    print(f"planning {MAX_LOADS} loads took {took * 1000:.1f} ms, for {status}")
+    assert took < 1 and advice["status"] == status, (took, advice["status"])
+    assert len(advice["counted"]) + len(advice["excluded"]) == MAX_LOADS, advice
+    return advice
+
+
+# In each of these, all 10,000 speeds have to be planned.
+def check_largest_queue():
+    # Every load ties, and gets a turn. That makes the longest reply.
+    for number in range(MAX_LOADS):
+        assert report_load(number, 0, kg=100, waiting=True)["status"] == "recorded"
+    advice = planned_advice("no_load_coming")
+    assert [tip["load"] for tip in advice["queue"]] == [load_id(n) for n in range(MAX_LOADS)]
+
+    # Loads come in no order of urgency, and the last comes too late for any speed.
+    dice = random.Random(1)
+    for number in range(1, MAX_LOADS):
+        due_s, kg, celsius = dice.randint(30, 600), dice.randint(1, 200), dice.randint(140, 270)
+        assert report_load(number, due_s, kg, celsius)["status"] == "recorded"
+    assert report_load(0, 86_000)["status"] == "recorded"
+    planned_advice("runs_dry")
+
+
+def check_server(check, **changes):
+    write_config(**changes)
+    with subprocess.Popen(COMMAND, stdout=subprocess.PIPE, text=True) as server:
+        try:
+            assert server.stdout.readline() == f"listening on 127.0.0.1:{PORT}\n"
+            check()
+            server.terminate()
+            assert server.wait(10) == 0
+        finally:
+            server.kill()
+
+
+check_bad_config("cooling", [])
+for bad in [1999, 100_001, 4000.5, "4000", None]:
+    check_bad_config("tip_at_kg", bad)
+check_server(check_largest_convoy)
+check_server(check_largest_queue, kg_per_m=20_000, reserve_kg=2000, tip_at_kg=2000)
+check_server(check_largest_queue, kg_per_m=20_000, tip_at_kg=100_000)
