@@ -1,8 +1,9 @@
 // Compares the server with a slow, plain model of SPEC.md and NOTES.md, for the example job. The
 // model shares no code with the server, and has to stay that way.
+import ./config { Config }
 import ./convoy { Convoy }
 import ./samples
-import ./traffic { Datagram, Load, Message, Outcome, Summary, Truck }
+import ./traffic { Datagram, Load, Message, Outcome, Summary, Tip, Truck }
 
 // How old a report is when it's first sent.
 table Age        | span: Duration {
@@ -33,6 +34,8 @@ data Heard { at: Moment, load: Load }
 
 // The model keeps all that it has accepted, and works out what's current each time that it's asked.
 type Model {
+  tip_at_kg: Int? = none,
+  top_cm_per_min: Int = 1000,
   loads: List<Heard> = [],
   readings: List<(Moment, Int)> = [],
   tips: List<(Truck, Moment)> = [],
@@ -99,11 +102,13 @@ fn fault(heard: Heard, now: Moment) -> Text? {
 
   cooling = if is_here { now - heard.at } else { trip }
   if cooling > 60m { return "past_cooling_table" }
+  if cooling > hot_for(heard) { "too_cold" } else { none }
+}
 
-  // A degree is lost every 75 s for ten minutes, and then every two minutes.
+// A degree is lost every 75 s for ten minutes, and then every two minutes.
+fn hot_for(heard: Heard) -> Duration {
   spare = heard.load.heat.celsius - 130
-  hot_for = if spare <= 8 { 75s * spare } else { 10m + 2m * (spare - 8) }
-  if cooling > hot_for { "too_cold" } else { none }
+  if spare <= 8 { 75s * spare } else { 10m + 2m * (spare - 8) }
 }
 
 data Delivery { second: Int, kg: Int }
@@ -129,34 +134,79 @@ fn seconds_of_mix(kg: Int, deliveries: [Delivery], cm_per_min: Int) -> Int {
   stock / cm_per_min
 }
 
-fn Model.advise(self, hopper_kg: Int, reading_age: Duration, now: Moment) -> Summary {
-  var kg = hopper_kg, deliveries = List<Delivery>()
+// A usable load, with the first second that it's at the paver, and the last that it's hot enough.
+data Usable { heard: Heard, first: Int, last: Int }
+
+fn Usable.name(self) -> Text { @heard.load.truck.name }
+
+fn usable(heard: Heard, now: Moment) -> Usable {
+  due = heard.at + heard.load.trip.span - now
+  Usable {
+    heard,
+    first: if heard.load.waiting == true { 0 } else { due.micros().ceil_div(1_000_000) },
+    last: (heard.at + min(hot_for(heard), 60m) - now).micros().floor_div(1_000_000),
+  }
+}
+
+fn tenths_at(heard: Heard, at: Moment) -> Int {
+  micros = max(at - heard.at, 0s).micros()
+  late = micros - 600_000_000
+  lost = if late <= 0 { micros.ceil_div(7_500_000) } else { 80 + late.ceil_div(12_000_000) }
+  heard.load.heat.celsius * 10 - lost
+}
+
+// Each turn goes to the truck that could tip soonest, then to the one that's cold soonest.
+fn plan(
+  loads: [Usable],
+  hopper_kg: Int,
+  tip_at_kg: Int,
+  cm_per_min: Int,
+  now: Moment,
+) -> List<Tip> {
+  var queue = List<Tip>(), stock = hopper_kg * 15, second = 0
+  loop {
+    room_at = second + max(stock - tip_at_kg * 15, 0).ceil_div(cm_per_min)
+    next = loads
+        .filter(load => max(room_at, load.first) <= load.last)
+        .filter(load => not queue.any(tip => tip.load == load.name()))
+        .min_by(load => (max(room_at, load.first), load.last, load.name()))
+      else return queue
+    turn = max(room_at, next.first)
+    stock = max(stock - cm_per_min * (turn - second), 0) + next.heard.load.weight.kg * 15
+    second = turn
+    queue.push(Tip { load: next.name(), second, tenths: tenths_at(next.heard, now + 1s * second) })
+  }
+}
+
+// What one speed comes to.
+data Trial { advice: Summary, counted_kg: Int }
+
+fn Model.trial(
+  self,
+  loads: [Usable],
+  hopper_kg: Int,
+  laid_kg: Int,
+  cm_per_min: Int,
+  now: Moment,
+) -> Trial {
+  queue = @tip_at_kg.map(tip_at_kg => plan(loads, hopper_kg, tip_at_kg, cm_per_min, now))
+  var kg = hopper_kg, counted_kg = 0, deliveries = List<Delivery>()
   var counted = List<Text>(), excluded = List<(Text, Text)>()
-  for truck in Truck.all {
-    heard = @newest(truck) else continue
-    if fault(heard, now) is some(reason) {
-      excluded.push((truck.name, reason))
-      continue
-    }
+  for load in loads {
+    counts = if queue is some(tips) { tips.any(tip => tip.load == load.name()) } else { true }
+    if counts { counted.push(load.name()) } else { excluded.push((load.name(), "cools_in_queue")) }
 
-    counted.push(truck.name)
-    if heard.load.waiting == true {
-      kg += heard.load.weight.kg
+    adds_kg = if counts { load.heard.load.weight.kg } else { 0 }
+    counted_kg += adds_kg
+    if load.heard.load.waiting == true {
+      kg += adds_kg
     } else {
-      second = (heard.at + heard.load.trip.span - now).micros().ceil_div(1_000_000)
-      deliveries.push(Delivery { second, kg: heard.load.weight.kg })
+      deliveries.push(Delivery { second: load.first, kg: adds_kg })
     }
   }
 
-  // The top speed lays a kilogram in 15 ms.
-  kg = max(kg - reading_age.micros().ceil_div(15_000), 0)
+  kg = max(kg - laid_kg, 0)
   deliveries.sort_by(delivery => delivery.second)
-
-  var cm_per_min = if deliveries.is_empty() { 100 } else { 1000 }
-  while cm_per_min > 100 and lowest_level(kg, deliveries, cm_per_min) < 2000 * 15 {
-    cm_per_min -= 1
-  }
-
   lowest = lowest_level(kg, deliveries, cm_per_min)
   status = if deliveries.is_empty() {
     "no_load_coming"
@@ -169,11 +219,39 @@ fn Model.advise(self, hopper_kg: Int, reading_age: Duration, now: Moment) -> Sum
   }
 
   empty_in_s = seconds_of_mix(kg, deliveries, cm_per_min)
-  Summary { status, cm_per_min, empty_in_s, on_site_kg: kg, counted, excluded }
+  advice = Summary { status, cm_per_min, empty_in_s, on_site_kg: kg, counted, excluded, queue }
+  Trial { advice, counted_kg }
 }
 
-test "every reply agrees with the model, as reports are repeated and time passes" (steps: Steps) {
-  var convoy = Convoy(), model = Model {}, now = samples.noon, sent = List<Datagram>()
+fn Model.advise(self, hopper_kg: Int, reading_age: Duration, now: Moment) -> Summary {
+  var loads = List<Usable>(), faults = List<(Text, Text)>()
+  for truck in Truck.all {
+    heard = @newest(truck) else continue
+    if fault(heard, now) is some(reason) {
+      faults.push((truck.name, reason))
+    } else {
+      loads.push(usable(heard, now))
+    }
+  }
+
+  // A kilogram is laid in 15 s at 1 cm a minute.
+  laid_kg = (reading_age.micros().ceil_div(1000) * @top_cm_per_min).ceil_div(15_000)
+  var trials = List<Trial>()
+  for cm_per_min in 100..=@top_cm_per_min {
+    trials.push(@trial(loads, hopper_kg, laid_kg, cm_per_min, now))
+  }
+
+  best = trials.last_where(trial => trial.advice.status == "keeps_reserve")
+    else trials.first_where(trial => trial.advice.status == "below_reserve")
+    else trials.first_where(trial => trial.advice.status == "runs_dry")
+    else trials.min_by(trial => (-trial.counted_kg, trial.advice.cm_per_min))
+    else panic("the range has a speed")
+  Summary { ..best.advice, excluded: (faults + best.advice.excluded).sorted() }
+}
+
+fn expect_agreement(config: Config, steps: Steps) {
+  var model = Model { tip_at_kg: config.tip_at_kg, top_cm_per_min: config.max_m_per_min.units }
+  var convoy = Convoy(), now = samples.noon, sent = List<Datagram>()
   for step in steps {
     datagram = match step {
       :send(message) => Datagram { at: now, message }
@@ -186,11 +264,20 @@ test "every reply agrees with the model, as reports are repeated and time passes
     }
 
     sent.push(datagram)
-    expect traffic.deliver(edit convoy, datagram, now) == model.hear(datagram, now)
+    expect traffic.deliver(edit convoy, datagram, now, config) == model.hear(datagram, now)
 
     // What would the paver be told now? It's asked of copies, so that asking changes nothing.
     var asked = copy convoy, asked_model = copy model
     question = Datagram { at: now - 1us, message: :hopper(:part, none) }
-    expect traffic.deliver(edit asked, question, now) == asked_model.hear(question, now)
+    expect traffic.deliver(edit asked, question, now, config) == asked_model.hear(question, now)
   }
+}
+
+test "every reply agrees with the model, as reports are repeated and time passes" (steps: Steps) {
+  expect_agreement(samples.job(), steps)
+}
+
+test "every reply agrees with the model when the queue is planned" (steps: Steps) {
+  // More loads cool in the queue if the top speed is low.
+  expect_agreement(Config { ..samples.job(), max_m_per_min: each(2, 10), tip_at_kg: 4000 }, steps)
 }

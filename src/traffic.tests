@@ -1,6 +1,7 @@
 // Generated datagrams, and their replies in a form that's easy to compare. Each field has just a
 // few values, on both sides of the limits in NOTES.md, so that reports often meet and tie.
 import json
+import ./config { Config }
 import ./convoy { Convoy }
 import ./protocol
 import ./samples
@@ -60,7 +61,7 @@ pub fn Datagram.json(self) -> Text {
 
 pub type Outcome = ack(Text) | refused(Text) | advice(Summary)
 
-// The lists are sorted, since their order isn't promised.
+// `counted` and `excluded` are sorted, since their order isn't promised.
 pub data Summary {
   status: Text,
   cm_per_min: Int,
@@ -68,10 +69,18 @@ pub data Summary {
   on_site_kg: Int,
   counted: List<Text>,
   excluded: List<(Text, Text)>,
+  queue: List<Tip>?,
 }
 
-pub fn deliver(edit convoy: Convoy, datagram: Datagram, now: Moment) -> Outcome {
-  text = protocol.answer(samples.job(), edit convoy, datagram.json(), now) else panic("no reply")
+pub data Tip { load: Text, second: Int, tenths: Int }  // tenths of a degree
+
+pub fn deliver(
+  edit convoy: Convoy,
+  datagram: Datagram,
+  now: Moment,
+  config: Config = samples.job(),
+) -> Outcome {
+  text = protocol.answer(config, edit convoy, datagram.json(), now) else panic("no reply")
   reply = json.parse(text)
   match reply.at("type").text() {
     "ack" => :ack(reply.at("status").text())
@@ -85,6 +94,11 @@ pub fn deliver(edit convoy: Convoy, datagram: Datagram, now: Moment) -> Outcome 
       excluded: reply.at("excluded")
         .list(f: entry => (entry.at("load").text(), entry.at("reason").text()))
         .sorted(),
+      queue: reply.at("queue").opt_list(f: tip => Tip {
+        load: tip.at("load").text(),
+        second: tip.at("tip_in_s").int(),
+        tenths: tip.at("celsius").decimal(0, 4000, 1),
+      }),
     })
   }
 }
