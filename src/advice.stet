@@ -1,12 +1,15 @@
 // Turns a hopper reading and the trucks' reports into advice.
-import ./config { Config, TipAtKg }
+part proofs/advice
+
+import ./config { Config, Speed, TipAtKg }
 import ./convoy { Convoy, max_loads }
 import ./hopper { Reading }
-import ./line { Line }
+import ./line { Line, is_celsius_at }
 import ./load { LoadId, Report }
 import ./pace { Arrival, OnSiteKg, Pace, Supply }
 import ./planning { Site, Tip }
 import ./screening { Exclusion, is_first_reason, is_usable }
+import ./turns { Turn, has_turn }
 
 pub data Excluded { load: LoadId, reason: Exclusion }
 
@@ -37,8 +40,12 @@ pub fn advise(config: Config, convoy: Convoy, reading: Reading, now: Moment) -> 
     }
   }
 
+  prove usable == usable_loads(config, convoy, now)
+  prove accounts_for_loads(usable, excluded, config, convoy, now)
   if config.tip_at_kg is some(tip_at_kg) {
-    return plan_queue(config, tip_at_kg, reading, usable, excluded, now)
+    given = plan_queue(config, tip_at_kg, reading, usable, excluded, now)
+    proof cooled_loads_are_named(given, usable, excluded, config, convoy, now)
+    return given
   }
 
   supply = supply_from(config, reading, usable, now)
@@ -57,6 +64,20 @@ fn plan_queue(
   unusable: [Excluded],
   now: Moment,
 ) -> Advice {
+  proved require usable.size <= max_loads and unusable.size <= max_loads
+  proved require usable.all_distinct(report => report.load)
+  proved require every report in usable { is_usable(config, report, now) }
+  proved require not screening.is_stale(config, reading.at, now)
+  proved require config.tip_at_kg == tip_at_kg
+  claim splits(result, usable, unusable)
+  claim is_planned(result, config, usable, reading, now)
+  claim any supply: Supply {
+    is_supply_of(supply, config, reading, result.counted, now)
+      and follows_from(result, config, supply)
+  }
+
+  claim result.on_site_kg <= reading.kg + waiting_kg(result.counted)
+
   site = Site {
     line: Line.of(config, usable, now),
     hopper_kg: reading.kg,
@@ -72,12 +93,19 @@ fn plan_queue(
     .map(report => Excluded { load: report.load, reason: :cools_in_queue })
 
   supply = supply_from(config, reading, counted, now)
+  prove is_site_of(site, config, usable, reading, now)
+  proof queue_has_counted_loads(queue, config, site, chosen.speed, usable, now)
+  proof counted_loads_meet_outlook(chosen, queue, supply, config, site, usable, reading, now)
   empty_in_s = pace.seconds_until_empty(config, supply, chosen.speed)
   on_site_kg = supply.on_site_kg
   Advice { pace: chosen, empty_in_s, on_site_kg, counted, excluded: unusable + cooled, queue }
 }
 
-fn is_in(queue: [Tip], report: Report) -> Bool { queue.any(tip => tip.load == report.load) }
+fn is_in(queue: [Tip], report: Report) -> Bool {
+  claim result == is_queued(report, queue)
+
+  queue.any(tip => tip.load == report.load)
+}
 
 // Each load is either on site or on its way. Arrivals are rounded up, so none is expected early.
 fn supply_from(config: Config, reading: Reading, loads: [Report], now: Moment) -> Supply {
@@ -136,7 +164,7 @@ proof fn schedule_is_cautious(
 ) {
   require every report in given.counted { is_usable(config, report, now) }
   require is_supply_of(supply, config, reading, given.counted, now)
-  require pace.is_right(given.pace, config, supply)
+  require pace.is_met(given.pace, config, supply)
   require is_awaiting_load(given, now, later)
   claim is_as_promised(given, config, reading, now, later)
 
@@ -155,6 +183,12 @@ proof fn schedule_is_cautious(
   if given.pace.outlook is not :runs_dry {
     // There's mix on site, so all of the allowance for the reading's age was taken off.
     prove supply.on_site_kg > 0
+    prove supply.on_site_kg + laid == reading.kg + waiting_kg(given.counted)
+
+    // Each load that has come was waiting, or has arrived from the road.
+    prove arrived_kg(given.counted, now, later)
+      == waiting_kg(given.counted)
+        + coming.sum(report => if report.arrival < later { Int(report.kg) } else { 0 })
     prove supply.delivered(second) + laid <= reading.kg + arrived_kg(given.counted, now, later)
     prove rate * ahead <= rate * second * 1_000_000
   }
@@ -169,39 +203,122 @@ pub spec fn is_right(
   reading: Reading,
   now: Moment,
 ) -> Bool {
-  accounts_for_loads(given, config, convoy, now) and any supply: Supply {
-    is_supply_of(supply, config, reading, given.counted, now)
-      and follows_from(given, config, supply)
-  }
+  accounts_for_loads(given.counted, given.excluded, config, convoy, now)
+    and (if config.tip_at_kg is none {
+      given.queue is none
+    } else {
+      is_planned(given, config, usable_loads(config, convoy, now), reading, now)
+    })
+    and any supply: Supply {
+      is_supply_of(supply, config, reading, given.counted, now)
+        and follows_from(given, config, supply)
+    }
 }
 
 // Every load is in one list, once. It's counted by its newest report if that's usable, and is
-// otherwise excluded for its first fault.
-spec fn accounts_for_loads(given: Advice, config: Config, convoy: Convoy, now: Moment) -> Bool {
-  are_usable = every report in given.counted {
+// otherwise excluded for its first fault. Only a plan can exclude a usable load.
+spec fn accounts_for_loads(
+  counted: [Report],
+  excluded: [Excluded],
+  config: Config,
+  convoy: Convoy,
+  now: Moment,
+) -> Bool {
+  are_usable = every report in counted {
     convoy.reports.get(report.load) == report and is_usable(config, report, now)
   }
 
-  have_reasons = every entry in given.excluded {
+  have_reasons = every entry in excluded {
     convoy.reports.get(entry.load) is some(report)
-      and is_first_reason(entry.reason, config, report, now)
+      and if entry.reason is :cools_in_queue {
+        config.tip_at_kg is not none and is_usable(config, report, now)
+      } else {
+        is_first_reason(entry.reason, config, report, now)
+      }
   }
 
   are_all_named = every id, report in convoy.reports {
-    given.counted.has(report) or any entry in given.excluded { entry.load == id }
+    counted.has(report) or any entry in excluded { entry.load == id }
   }
 
   are_usable
     and have_reasons
     and are_all_named
-    and given.counted.all_distinct(report => report.load)
-    and given.excluded.all_distinct(entry => entry.load)
+    and counted.all_distinct(report => report.load)
+    and excluded.all_distinct(entry => entry.load)
 }
 
 spec fn follows_from(given: Advice, config: Config, supply: Supply) -> Bool {
-  pace.is_right(given.pace, config, supply)
+  (config.tip_at_kg is not none or pace.is_right(given.pace, config, supply))
+    and pace.is_met(given.pace, config, supply)
     and pace.lasts_for(given.empty_in_s, config, supply, given.pace.speed)
     and given.on_site_kg == supply.on_site_kg
+}
+
+spec fn usable_loads(config: Config, convoy: Convoy, now: Moment) -> [Report] {
+  convoy.reports.values().filter(report => is_usable(config, report, now))
+}
+
+// The pace is the best of all the speeds' plans, and the queue is its plan.
+spec fn is_planned(
+  given: Advice,
+  config: Config,
+  usable: [Report],
+  reading: Reading,
+  now: Moment,
+) -> Bool {
+  given.queue is some(queue)
+    and gives_each_a_turn(queue, given.counted, config, now)
+    and any site: Site {
+      is_site_of(site, config, usable, reading, now)
+        and planning.is_right(given.pace, config, site)
+        and planning.is_queue_at(queue, config, site, given.pace.speed, now)
+    }
+}
+
+spec fn is_site_of(
+  site: Site,
+  config: Config,
+  usable: [Report],
+  reading: Reading,
+  now: Moment,
+) -> Bool {
+  not screening.is_stale(config, reading.at, now)
+    and site.line.is_of(config, usable, now)
+    and site.hopper_kg == reading.kg
+    and config.tip_at_kg == site.tip_at_kg
+    and site.allowance_kg == reading.kg_laid_since(config, now)
+}
+
+// Every counted load has one turn, and no other load has any. This goes by the reports alone.
+spec fn gives_each_a_turn(queue: [Tip], counted: [Report], config: Config, now: Moment) -> Bool {
+  queue.all_distinct(tip => tip.load)
+    and (every report in counted { is_queued(report, queue) })
+    and every tip in queue {
+      any report in counted { is_fit_turn(tip, report, config, now) }
+    }
+}
+
+// The truck is there by its turn, and its mix is still hot enough.
+spec fn is_fit_turn(tip: Tip, report: Report, config: Config, now: Moment) -> Bool {
+  tip.load == report.load
+    and (report.waiting or report.arrival - now <= 1s * tip.tip_in_s)
+    and is_celsius_at(tip.celsius, config, report, now, tip.tip_in_s)
+    and tip.celsius >= config.min_celsius
+}
+
+spec fn is_queued(report: Report, queue: [Tip]) -> Bool {
+  any tip in queue { tip.load == report.load }
+}
+
+// The usable loads that are in the queue are counted, and the others are added to the excluded.
+spec fn splits(given: Advice, usable: [Report], unusable: [Excluded]) -> Bool {
+  given.queue is some(queue)
+    and given.counted == usable.filter(report => is_queued(report, queue))
+    and given.excluded
+      == unusable + usable
+        .filter(report => not is_queued(report, queue))
+        .map(report => Excluded { load: report.load, reason: :cools_in_queue })
 }
 
 // Each load that's on its way has an arrival of its own, with its own weight and time.

@@ -44,6 +44,35 @@ pub fn loss(rows: Table, elapsed: Duration) -> Celsius? {
   none
 }
 
+// Mix never warms up, and the table has no gaps.
+pub proof fn loss_never_falls(rows: Table, earlier: Duration, later: Duration) {
+  require 0s <= earlier <= later
+  claim if loss(rows, later) is some(more) { loss(rows, earlier) is some(less) and less <= more }
+
+  prove every j in 0..rows.size {
+    every i in 0..j {
+      rows[i].minutes < rows[j].minutes and rows[i].celsius_lost <= rows[j].celsius_lost
+    }
+  }
+
+  if loss(rows, later) is some(more) and loss(rows, earlier) is some(less) {
+    prove every j in 1..rows.size {
+      every i in 1..rows.size {
+        if is_on_line(rows[i - 1], rows[i], earlier.micros(), less)
+            and is_on_line(rows[j - 1], rows[j], later.micros(), more) {
+          less <= more
+        }
+      }
+    } by {
+      prove every k in 1..rows.size {
+        if is_on_line(rows[k - 1], rows[k], earlier.micros(), less) {
+          rows[k - 1].celsius_lost <= less <= rows[k].celsius_lost
+        }
+      }
+    }
+  }
+}
+
 // At this time, `lost` is on the straight line between two rows, or under a tenth of a degree
 // above.
 spec fn is_on_line(from: Row, to: Row, micros: Int, lost: Celsius) -> Bool {

@@ -99,7 +99,7 @@ pub fn seconds_until_empty(config: Config, supply: Supply, speed: Speed) -> Int 
 // The hopper holds what the outlook promises at every second until the last load is due, and not
 // only at the moments that `choose` looks at.
 pub proof fn holds_at_every_second(config: Config, supply: Supply, pace: Pace, second: Int) {
-  require is_right(pace, config, supply)
+  require is_met(pace, config, supply)
   require any arrival in supply.arrivals { second <= arrival.due_s }
   claim if pace.outlook is :keeps_reserve {
     level(config, supply, pace.speed, second) >= config.reserve_kg * parts_per_kg
@@ -131,6 +131,18 @@ pub spec fn is_right(pace: Pace, config: Config, supply: Supply) -> Bool {
   }
 }
 
+// This supply is enough for what the outlook promises, however the speed was chosen.
+pub spec fn is_met(pace: Pace, config: Config, supply: Supply) -> Bool {
+  match pace.outlook {
+    :keeps_reserve => keeps_reserve(config, supply, pace.speed)
+    :below_reserve => every arrival in supply.arrivals {
+      level(config, supply, pace.speed, arrival.due_s) > 0
+    }
+    :runs_dry => true
+    :no_load_coming => supply.arrivals.is_empty()
+  }
+}
+
 // The mix runs out at this second or before the next, and not while waiting for an earlier load.
 pub spec fn lasts_for(seconds: Int, config: Config, supply: Supply, speed: Speed) -> Bool {
   left = level(config, supply, speed, seconds)
@@ -148,7 +160,7 @@ pub spec fn is_enough(kg: Int, config: Config, speed: Speed, micros: Int) -> Boo
   kg * 10 * 100 * 60_000_000 >= config.kg_per_m.units * speed.units * micros
 }
 
-spec fn is_in_range(config: Config, speed: Speed) -> Bool {
+pub spec fn is_in_range(config: Config, speed: Speed) -> Bool {
   config.min_m_per_min <= speed <= config.max_m_per_min
 }
 

@@ -1,0 +1,214 @@
+// Lemmas that carry a plan, which is about ranked trucks, back to the reports.
+part of advice
+
+// Moving the loads with no turn to the excluded leaves every load in one list, once.
+proof fn cooled_loads_are_named(
+  given: Advice,
+  usable: [Report],
+  unusable: [Excluded],
+  config: Config,
+  convoy: Convoy,
+  now: Moment,
+) {
+  require accounts_for_loads(usable, unusable, config, convoy, now)
+  require every entry in unusable { entry.reason is not :cools_in_queue }
+  require splits(given, usable, unusable) and config.tip_at_kg is not none
+  claim accounts_for_loads(given.counted, given.excluded, config, convoy, now)
+
+  if given.queue is some(queue) {
+    spec cooled = usable.filter(report => not is_queued(report, queue))
+    spec named = cooled.map(report => Excluded { load: report.load, reason: :cools_in_queue })
+    prove cooled.all_distinct(report => report.load)
+    prove named.all_distinct(entry => entry.load)
+    prove every entry in named {
+      entry.reason is :cools_in_queue
+        and convoy.reports.get(entry.load) is some(report)
+        and is_usable(config, report, now)
+    }
+
+    prove every entry in unusable {
+      convoy.reports.get(entry.load) is some(report) and not is_usable(config, report, now)
+    }
+
+    prove every report in cooled {
+      any entry in named { entry.load == report.load }
+    }
+
+    prove every report in usable {
+      given.counted.has(report) or any entry in given.excluded { entry.load == report.load }
+    }
+
+    prove given.excluded.all_distinct(entry => entry.load)
+  }
+}
+
+// Ids are distinct, so the queue's ids pick out just the trucks that have turns.
+proof fn ids_match_turns(
+  queue: [Tip],
+  config: Config,
+  site: Site,
+  speed: Speed,
+  usable: [Report],
+  now: Moment,
+) {
+  require site.line.is_of(config, usable, now) and usable.all_distinct(report => report.load)
+  require planning.is_queue_at(queue, config, site, speed, now)
+  claim site.line.by_urgency.all_distinct(truck => truck.report.load)
+  claim every truck in site.line.by_urgency {
+    has_turn(truck, site.turns_at(config, speed)) == is_queued(truck.report, queue)
+  }
+
+  spec reports = site.line.by_urgency.map(truck => truck.report)
+  prove reports.all_distinct(report => report.load)
+  prove site.line.by_urgency.all_distinct(truck => truck.report.load)
+}
+
+proof fn queue_has_counted_loads(
+  queue: [Tip],
+  config: Config,
+  site: Site,
+  speed: Speed,
+  usable: [Report],
+  now: Moment,
+) {
+  require site.line.is_of(config, usable, now) and usable.all_distinct(report => report.load)
+  require planning.is_queue_at(queue, config, site, speed, now)
+
+  spec counted = usable.filter(report => is_queued(report, queue))
+  claim gives_each_a_turn(queue, counted, config, now)
+
+  ids_match_turns(queue, config, site, speed, usable, now)
+  spec planned = site.turns_at(config, speed)
+  spec reports = site.line.by_urgency.map(truck => truck.report)
+  prove every rank, truck in site.line.by_urgency {
+    reports[rank] == truck.report and usable.has(truck.report)
+  }
+
+  prove queue.all_distinct(tip => tip.load)
+  prove every i, tip in queue {
+    site.line.by_urgency.get(planned[i].rank) is some(truck)
+      and counted.has(truck.report)
+      and is_fit_turn(tip, truck.report, config, now)
+  }
+}
+
+// The mix that the plan was judged by is just that of the counted loads.
+proof fn counted_loads_meet_outlook(
+  chosen: Pace,
+  queue: [Tip],
+  supply: Supply,
+  config: Config,
+  site: Site,
+  usable: [Report],
+  reading: Reading,
+  now: Moment,
+) {
+  require is_site_of(site, config, usable, reading, now)
+    and usable.all_distinct(report => report.load)
+  require planning.is_right(chosen, config, site)
+  require planning.is_queue_at(queue, config, site, chosen.speed, now)
+
+  spec counted = usable.filter(report => is_queued(report, queue))
+
+  require is_supply_of(supply, config, reading, counted, now)
+
+  claim pace.is_met(chosen, config, supply)
+
+  ids_match_turns(queue, config, site, chosen.speed, usable, now)
+  spec planned = site.turns_at(config, chosen.speed)
+  spec coming = counted.filter(report => not report.waiting)
+  prove every report in usable { site.line.by_urgency.map(truck => truck.report).has(report) }
+  prove every report in usable {
+    any truck in site.line.by_arrival {
+      truck.report == report and line.is_ready_second(truck.ready_s, report, now)
+    }
+  }
+
+  prove every i, arrival in supply.arrivals {
+    usable.has(coming[i])
+      and not coming[i].waiting
+      and line.is_ready_second(arrival.due_s, coming[i], now)
+  }
+
+  prove every arrival in supply.arrivals {
+    any truck in site.line.by_arrival {
+      not truck.report.waiting and truck.ready_s == arrival.due_s
+    }
+  }
+
+  prove every arrival in supply.arrivals {
+    site.delivered(planned, arrival.due_s) == supply.delivered(arrival.due_s)
+  } by {
+    delivers_the_same(queue, planned, supply, config, site, usable, reading, now, arrival.due_s)
+  }
+}
+
+proof fn delivers_the_same(
+  queue: [Tip],
+  planned: [Turn],
+  supply: Supply,
+  config: Config,
+  site: Site,
+  usable: [Report],
+  reading: Reading,
+  now: Moment,
+  second: Int,
+) {
+  require is_site_of(site, config, usable, reading, now)
+  require every truck in site.line.by_urgency {
+    has_turn(truck, planned) == is_queued(truck.report, queue)
+  }
+
+  spec counted = usable.filter(report => is_queued(report, queue))
+
+  require is_supply_of(supply, config, reading, counted, now)
+
+  claim site.delivered(planned, second) == supply.delivered(second)
+
+  spec trucks = site.line.by_arrival
+  spec reports = trucks.map(truck => truck.report)
+  permutation_map(trucks, site.line.by_urgency, truck => truck.report)
+  prove is_permutation(reports, usable)
+  prove every truck in trucks {
+    has_turn(truck, planned) == is_queued(truck.report, queue)
+      and line.is_ready_second(truck.ready_s, truck.report, now)
+  }
+
+  permutation_sum(reports, usable, report => if is_queued(report, queue) and report.waiting {
+    Int(report.kg)
+  } else {
+    0
+  })
+
+  prove waiting_kg(counted)
+    == reports.sum(report => if is_queued(report, queue) and report.waiting {
+      Int(report.kg)
+    } else {
+      0
+    })
+
+  prove site.on_site_kg(planned) == supply.on_site_kg
+  permutation_sum(reports, usable, report => if is_queued(report, queue) {
+    due_kg(report, now, second)
+  } else {
+    0
+  })
+
+  spec coming = counted.filter(report => not report.waiting)
+  prove supply.delivered(second)
+    == supply.on_site_kg + coming.sum(report => due_kg(report, now, second))
+  prove coming.sum(report => due_kg(report, now, second))
+    == usable.sum(report => if is_queued(report, queue) { due_kg(report, now, second) } else { 0 })
+  prove site.delivered(planned, second)
+    == site.on_site_kg(planned) + reports.sum(report => if is_queued(report, queue) {
+      due_kg(report, now, second)
+    } else {
+      0
+    })
+}
+
+// What this load brings from the road before this second.
+spec fn due_kg(report: Report, now: Moment, second: Int) -> Int {
+  is_due = (report.arrival - now).micros() <= (second - 1) * 1_000_000
+  if is_due and not report.waiting { Int(report.kg) } else { 0 }
+}
