@@ -41,7 +41,6 @@ pub fn advise(config: Config, convoy: Convoy, reading: Reading, now: Moment) -> 
   }
 
   prove usable == usable_loads(config, convoy, now)
-  prove accounts_for_loads(usable, excluded, config, convoy, now)
   if config.tip_at_kg is some(tip_at_kg) {
     given = plan_queue(config, tip_at_kg, reading, usable, excluded, now)
     proof cooled_loads_are_named(given, usable, excluded, config, convoy, now)

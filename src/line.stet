@@ -48,10 +48,6 @@ pub fn Line.of(config: Config, usable: [Report], now: Moment) -> Line {
   prove before.map(pair => pair.1) == usable
   proof permutation_map(timed, before, pair => pair.1)
   prove by_urgency.map(truck => truck.report) == timed.map(pair => pair.1)
-  prove every pair in timed { is_last_hot_second(pair.0, config, pair.1, now) }
-  prove every truck in by_urgency {
-    is_last_hot_second(truck.last_hot_s, config, truck.report, now)
-  }
 
   Line { by_arrival: by_urgency.sorted_by(truck => truck.ready_s), by_urgency }
 }
@@ -89,7 +85,6 @@ fn last_hot_second(config: Config, report: Report, now: Moment) -> Second {
   }
 
   while cold - hot > 1 {
-    invariant hot < cold
     invariant if is_usable(config, report, now) {
       is_hot_at(config, report, now, hot) and not is_hot_at(config, report, now, cold)
     }
@@ -102,7 +97,6 @@ fn last_hot_second(config: Config, report: Report, now: Moment) -> Second {
     if is_usable(config, report, now) { is_hot_at(config, report, now, second) == (second <= hot) }
   } by {
     stays_cold(config, report, now, second, hot)
-    stays_cold(config, report, now, cold, second)
   }
 
   hot
@@ -112,10 +106,6 @@ proof fn starts_hot_and_ends_cold(config: Config, report: Report, now: Moment) {
   require is_usable(config, report, now)
   claim is_hot_at(config, report, now, 0)
   claim not is_hot_at(config, report, now, horizon_s)
-
-  prove not screening.applies(:future_dated, config, report, now)
-  prove not screening.applies(:past_cooling_table, config, report, now)
-  prove not screening.applies(:too_cold, config, report, now)
 
   spec trip = if report.waiting { 0s } else { report.arrival - report.at }
   cooling.loss_never_falls(

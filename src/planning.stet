@@ -4,8 +4,8 @@ import json { Json }
 import ./config { Config, MetresPerMinute, Speed, TipAtKg }
 import ./hopper { HopperKg }
 import ./line { Line, Second, Truck, is_celsius_at }
-import ./load { Celsius, LoadId, Report }
-import ./pace { OnSiteKg, Outlook, Pace, is_in_range, parts_per_kg }
+import ./load { Celsius, LoadId }
+import ./pace { Pace, is_in_range, parts_per_kg }
 import ./turns { Paver, Turn, are_sound, has_turn, is_plan }
 
 // All that the plans start from.
@@ -64,7 +64,6 @@ pub fn choose(config: Config, site: Site) -> Pace {
       }
     }
 
-    invariant is_in_range(config, fallback.speed)
     invariant if fallback.outlook is :runs_dry {
       fallback.speed == config.min_m_per_min
     } else {
@@ -100,7 +99,6 @@ fn slowest_tipping_most(config: Config, site: Site) -> Speed {
 
     speed = MetresPerMinute.units(units)
     kg = waiting_kg(site.line, with_turns(config, site, speed))
-    prove kg == tipped_kg(config, site, speed)
     if kg > most_kg { (best, most_kg) = (speed, kg) }
   }
 
@@ -121,7 +119,6 @@ fn lowest_level(config: Config, site: Site, speed: Speed) -> Int {
   spec start = kg
   prove start == site.on_site_kg(planned)
   for at, truck in site.line.by_arrival {
-    invariant 0 <= kg <= 60_000_000 + 100_000 * at
     invariant kg == start + trucks[..at].sum(done => coming_kg(done, planned))
     invariant every done in trucks[..at] {
       done.report.waiting or lowest <= level(config, site, speed, done.ready_s)
@@ -184,17 +181,6 @@ proof fn delivered_before(site: Site, planned: [Turn], at: Int) {
     or any truck in trucks[..at] { not truck.report.waiting and truck.ready_s == second }
 
   prove trucks == trucks[..at] + trucks[at..]
-  sum_join(trucks[..at], trucks[at..], truck => if truck.ready_s < second {
-    coming_kg(truck, planned)
-  } else {
-    0
-  })
-
-  prove trucks[at..].sum(truck => if truck.ready_s < second {
-    coming_kg(truck, planned)
-  } else {
-    0
-  }) == 0
 }
 
 // The rest of this file defines the claims' terms.

@@ -5,7 +5,7 @@ fn chosen(
   loads: [Report],
   hopper_kg: HopperKg = 10_000,
   allowance_kg: Size = 0,
-) -> (Outlook, Speed) {
+) -> (pace.Outlook, Speed) {
   site = Site { line: Line.of(job(), loads, noon), hopper_kg, tip_at_kg: 4000, allowance_kg }
   pace = choose(job(), site)
   (pace.outlook, pace.speed)

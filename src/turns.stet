@@ -38,17 +38,19 @@ pub fn plan(line: Line, paver: Paver) -> List<Turn> {
       queued.count(mark => mark == 1),
       max(horizon_s - second, 0),
     )
-    invariant arrived <= line.by_arrival.size and queued.size == line.by_urgency.size
+
+    // The turns so far are right, and none is possible before this second.
+    invariant are_sound(turns, line)
     invariant turns.size + queued.count(mark => mark == 1) <= arrived
     invariant 0 <= parts <= 200_000 * parts_per_kg and 0 <= tipped_s <= second <= 1 << 40
     invariant parts == parts_after(turns, line, paver) and tipped_s == last_second(turns)
     invariant has_room(turns, line, paver, second)
-    invariant are_sound(turns, line)
     invariant every k in 0..turns.size { is_next(turns[k], turns[..k], line, paver) }
     invariant every truck in line.by_urgency {
       every earlier in 0..second { not can_tip(truck, earlier, turns, line, paver) }
     }
 
+    // A truck is marked from its arrival, until it tips or is found to be cold.
     invariant every truck in line.by_urgency {
       if queued[truck.rank] == 1 { truck.ready_s <= second and not has_turn(truck, turns) }
     }

@@ -26,10 +26,6 @@ proof fn cooled_loads_are_named(
         and is_usable(config, report, now)
     }
 
-    prove every entry in unusable {
-      convoy.reports.get(entry.load) is some(report) and not is_usable(config, report, now)
-    }
-
     prove every report in cooled {
       any entry in named { entry.load == report.load }
     }
@@ -57,10 +53,6 @@ proof fn ids_match_turns(
   claim every truck in site.line.by_urgency {
     has_turn(truck, site.turns_at(config, speed)) == is_queued(truck.report, queue)
   }
-
-  spec reports = site.line.by_urgency.map(truck => truck.report)
-  prove reports.all_distinct(report => report.load)
-  prove site.line.by_urgency.all_distinct(truck => truck.report.load)
 }
 
 proof fn queue_has_counted_loads(
@@ -78,17 +70,9 @@ proof fn queue_has_counted_loads(
   claim gives_each_a_turn(queue, counted, config, now)
 
   ids_match_turns(queue, config, site, speed, usable, now)
-  spec planned = site.turns_at(config, speed)
   spec reports = site.line.by_urgency.map(truck => truck.report)
   prove every rank, truck in site.line.by_urgency {
     reports[rank] == truck.report and usable.has(truck.report)
-  }
-
-  prove queue.all_distinct(tip => tip.load)
-  prove every i, tip in queue {
-    site.line.by_urgency.get(planned[i].rank) is some(truck)
-      and counted.has(truck.report)
-      and is_fit_turn(tip, truck.report, config, now)
   }
 }
 
@@ -117,7 +101,6 @@ proof fn counted_loads_meet_outlook(
   ids_match_turns(queue, config, site, chosen.speed, usable, now)
   spec planned = site.turns_at(config, chosen.speed)
   spec coming = counted.filter(report => not report.waiting)
-  prove every report in usable { site.line.by_urgency.map(truck => truck.report).has(report) }
   prove every report in usable {
     any truck in site.line.by_arrival {
       truck.report == report and line.is_ready_second(truck.ready_s, report, now)
@@ -167,7 +150,6 @@ proof fn delivers_the_same(
 
   spec trucks = site.line.by_arrival
   spec reports = trucks.map(truck => truck.report)
-  permutation_map(trucks, site.line.by_urgency, truck => truck.report)
   prove is_permutation(reports, usable)
   prove every truck in trucks {
     has_turn(truck, planned) == is_queued(truck.report, queue)
