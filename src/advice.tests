@@ -1,3 +1,4 @@
+import ./load { Degrees }
 import ./samples { job, noon }
 
 fn advice_for(reports: [Report], reading: Reading = Reading { at: noon, kg: 10_000 }) -> Advice {
@@ -52,4 +53,44 @@ test "loads of the same weight each keep their own arrival time" {
   early = Report { ..samples.report("early"), arrival: noon + 5m }
   late = Report { ..samples.report("late"), celsius: 160, arrival: noon + 40m }
   expect advice_for(each([early, late], [late, early])).pace.speed == 1.75
+}
+
+// The claims are about the mix on site. This follows the queue, and watches the hopper itself.
+test "a crew that tips by the queue doesn't run dry unwarned" (
+  trucks: [(u8, u8, u8)],
+  hopper_tonnes: u8,
+  tip_at_tonnes: u8,
+) {
+  tip_at_kg = 2000 + 1000 * Int(tip_at_tonnes % 8)
+  reading = Reading { at: noon, kg: 1000 * Int(hopper_tonnes % 32) }
+  var convoy = Convoy()
+  for n, (due, spare, weight) in trucks.first_items(12) {
+    due_in = if due % 3 == 0 { 0s } else { 10s * due }
+    report = samples.due("L{n}", Degrees.units(1300 + 2 * Int(spare)), due_in)
+    _ = convoy.record_load(
+      Report { ..report, kg: 20_000 - 75 * Int(weight), waiting: due_in == 0s },
+      noon,
+    )
+  }
+
+  advice = advise(Config { ..job(), tip_at_kg }, convoy, reading, noon)
+  queue = advice.queue else panic("the queue is planned")
+  if advice.pace.outlook is :runs_dry | :no_load_coming { return }
+
+  // A fifteenth of a kilogram is laid each second at 1 cm a minute. A turn waits for a whole
+  // second, so the hopper may be under the reserve by what's laid in one.
+  rate = advice.pace.speed.units
+  floor = if advice.pace.outlook is :keeps_reserve { 2000 * 15 - rate } else { 0 }
+  var level = reading.kg * 15, second = 0
+  while advice.counted.any(report => not report.waiting and report.arrival > noon + 1s * second) {
+    for tip in queue.filter(tip => tip.tip_in_s == second) {
+      expect level <= tip_at_kg * 15
+      report = convoy.reports.get(tip.load) else panic("the load was reported")
+      level += report.kg * 15
+    }
+
+    level -= rate
+    second += 1
+    expect level > floor
+  }
 }
