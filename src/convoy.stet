@@ -227,7 +227,7 @@ pub spec fn Convoy.refuses_hopper(
       and fits
       and @reading is some(held)
       and held.at == reading.at
-      and held.kg != reading.kg
+      and (held.kg != reading.kg or held.limit != reading.limit)
     :too_old | :stale_reading => false
   }
 }

@@ -1,11 +1,15 @@
 // What the paver says about its hopper.
-import ./config { Config }
+import ./config { Config, Speed }
 import ./pace { parts_per_kg }
 import ./screening
 
 pub type HopperKg = Int where 0 <= it <= 100_000
 
-pub data Reading { at: Moment, kg: HopperKg }
+pub data Reading {
+  at: Moment,
+  kg: HopperKg,
+  limit: Speed? = none,  // how fast the paver can go for now, if the crew is holding it down
+}
 
 // The most mix that can have been laid since this reading. The server doesn't know how fast the
 // paver has gone, so it assumes the top speed.

@@ -1,7 +1,7 @@
 // The messages. Each datagram is one JSON object, whose "type" says what it is.
 import json { Json }
 import ./advice { Advice, Excluded }
-import ./config { Config, Speed }
+import ./config { Config, MetresPerMinute, Speed }
 import ./convoy { Convoy, Receipt, Refusal, has_noted_hopper, has_noted_load }
 import ./hopper { HopperKg, Reading }
 import ./load { LoadId, Report }
@@ -16,7 +16,29 @@ Request is Json { tag = :member("type") }
 
 // The tipped loads travel with the reading that includes their mix, so one can't arrive without the
 // other.
-data HopperReport { at: Moment, kg: HopperKg, tipped: List<LoadId> = [] }
+data HopperReport {
+  at: Moment,
+  kg: HopperKg,
+  tipped: List<LoadId> = [],
+  limit_m_per_min: Limit? = none,
+}
+
+HopperReport is Json { null_is_none = false }
+
+// A limit has to be a JSON number, and a plain Speed would be read from a string too.
+data Limit { speed: Speed }
+
+Limit is StandIn {
+  rejection = "must be 0.01 to 100, with up to two decimal places"
+
+  fn stand_in(self) -> json.Number {
+    json.Number.of(@speed.text()) else panic("a speed is a number")
+  }
+
+  fn from_stand_in(take value: json.Number) -> Limit? {
+    Limit { speed: try Speed.of(try MetresPerMinute.read(value.source)) }
+  }
+}
 
 // No reply has a request's type, so two servers can't be set to answer each other forever.
 type Reply = ack(Ack) | advice(AdviceReply) | refused(Refused)
@@ -85,7 +107,8 @@ fn apply(config: Config, edit convoy: Convoy, request: Request, now: Moment) -> 
       :ack(Ack { load: report.load, at: report.at, status })
     }
     :hopper(report) => {
-      convoy.record_hopper(Reading { at: report.at, kg: report.kg }, report.tipped, now)
+      sent = Reading { at: report.at, kg: report.kg, limit: report.limit_m_per_min?.speed }
+      convoy.record_hopper(sent, report.tipped, now)
       reading = convoy.fresh_reading(config, now)
       :advice(advice_reply(config, advice.advise(config, convoy, reading, now), now))
     }
@@ -203,7 +226,7 @@ spec fn is_refused(
   match request {
     :load(report) => before.refuses_load(refusal, report, now) and identical(after, before)
     :hopper(report) => {
-      reading = Reading { at: report.at, kg: report.kg }
+      reading = Reading { at: report.at, kg: report.kg, limit: report.limit_m_per_min?.speed }
       (before.refuses_hopper(refusal, reading, report.tipped, now) and identical(after, before))
         or (has_accepted(report, before, after, now)
           and after.withholds_advice(refusal, config, now))
@@ -212,7 +235,7 @@ spec fn is_refused(
 }
 
 spec fn has_accepted(report: HopperReport, before: Convoy, after: Convoy, now: Moment) -> Bool {
-  reading = Reading { at: report.at, kg: report.kg }
+  reading = Reading { at: report.at, kg: report.kg, limit: report.limit_m_per_min?.speed }
   has_noted_hopper(before, after, reading, report.tipped) and every refusal: Refusal {
     not before.refuses_hopper(refusal, reading, report.tipped, now)
   }
