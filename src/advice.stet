@@ -15,6 +15,7 @@ pub data Excluded { load: LoadId, reason: Exclusion }
 
 pub data Advice {
   pace: Pace,
+  unlimited: Pace,  // what the pace would be if the reading had no limit
   empty_in_s: Int,
   on_site_kg: OnSiteKg,
   counted: List<Report>,
@@ -48,10 +49,13 @@ pub fn advise(config: Config, convoy: Convoy, reading: Reading, now: Moment) -> 
   }
 
   supply = supply_from(config, reading, usable, now)
-  chosen = pace.choose(config, supply)
+  unlimited = pace.choose(config, supply)
+
+  // With no queue to cool in, going slower only leaves more mix, so the outlook stands.
+  chosen = Pace { ..unlimited, speed: min(unlimited.speed, reading.fastest_allowed(config)) }
   empty_in_s = pace.seconds_until_empty(config, supply, chosen.speed)
   on_site_kg = supply.on_site_kg
-  Advice { pace: chosen, empty_in_s, on_site_kg, counted: usable, excluded, queue: none }
+  Advice { pace: chosen, unlimited, empty_in_s, on_site_kg, counted: usable, excluded, queue: none }
 }
 
 // Only the loads that get a turn at the advised speed count.
@@ -97,7 +101,15 @@ fn plan_queue(
   proof counted_loads_meet_outlook(chosen, queue, supply, config, site, usable, reading, now)
   empty_in_s = pace.seconds_until_empty(config, supply, chosen.speed)
   on_site_kg = supply.on_site_kg
-  Advice { pace: chosen, empty_in_s, on_site_kg, counted, excluded: unusable + cooled, queue }
+  Advice {
+    pace: chosen,
+    unlimited: chosen,
+    empty_in_s,
+    on_site_kg,
+    counted,
+    excluded: unusable + cooled,
+    queue,
+  }
 }
 
 fn is_in(queue: [Tip], report: Report) -> Bool {

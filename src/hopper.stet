@@ -11,8 +11,14 @@ pub data Reading {
   limit: Speed? = none,  // how fast the paver can go for now, if the crew is holding it down
 }
 
+// The fastest speed that may be advised on this reading. It's always in the crew's range.
+pub fn Reading.fastest_allowed(self, config: Config) -> Speed {
+  limit = @limit else return config.max_m_per_min
+  limit.clamp(config.min_m_per_min, config.max_m_per_min)
+}
+
 // The most mix that can have been laid since this reading. The server doesn't know how fast the
-// paver has gone, so it assumes the top speed.
+// paver has gone, so it assumes the top speed, whatever the limit.
 pub fn Reading.kg_laid_since(self, config: Config, now: Moment) -> Int {
   require not screening.is_stale(config, @at, now)
   claim result >= 0

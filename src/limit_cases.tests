@@ -64,3 +64,55 @@ test "reports of the same time conflict unless they have the same limit" {
   found = replies([], [first, second, first]).map(reply => figures(reply))
   expect found == ["no_load_coming 1.00 1500 10000", expected, "no_load_coming 1.00 1500 10000"]
 }
+
+fn reply_to(loads: [Report], datagram: Text, config: Config = job()) -> Text {
+  replies(loads, [datagram], config)[0]
+}
+
+fn message(reply: Str) -> Text { json.parse(reply).at("message").text() }
+
+test "a limit that the advice doesn't pass changes nothing" {
+  loads = [due("A", 150, 300s)]
+  unlimited = reply_to(loads, hopper(none))
+  expect figures(unlimited) == "keeps_reserve 4.00 1125 10000"
+  expect message(unlimited) == "Pave at 4.00 m/min."
+  expect reply_to(loads, hopper(each("4", "5", "100"))) == unlimited
+}
+
+test "faster advice is held to the limit, though not below the range" {
+  (limit, speed, empty_in_s) =
+    each(("3", "3.00", 1500), ("3.99", "3.99", 1127), ("0.5", "1.00", 4500), ("0.01", "1.00", 4500))
+  reply = reply_to([due("A", 150, 300s)], hopper(limit))
+  expect figures(reply) == "keeps_reserve {speed} {empty_in_s} 10000"
+  expect message(reply)
+    == "Pave at {speed} m/min. The limit set the speed. Without it, the advice would be 4.00 m/min."
+}
+
+test "the allowance for a reading's age goes by the top speed, and not by the limit" {
+  reply = reply_to([due("A", 150, 300s)], hopper("2", at: noon - 30s))
+  expect figures(reply) == "keeps_reserve 2.00 2100 8000"
+}
+
+test "the newest reading's limit applies, until a newer reading lifts it" {
+  sent = [
+    hopper("3"),
+    hopper("3"),
+    hopper("2", at: noon - 1s),
+    hopper(none, at: noon - 1s),
+    hopper("2"),
+    hopper(none),
+    hopper(none, at: noon + 1s),
+    hopper("3"),
+  ]
+  held = "keeps_reserve 3.00 1500 10000"
+  lifted = "keeps_reserve 4.00 1125 10000"
+  expect replies([due("A", 150, 300s)], sent).map(reply => figures(reply))
+    == [held, held, held, held, "conflict", "conflict", lifted, lifted]
+}
+
+test "a warning at the slowest speed is just as it is with no limit" {
+  (kg, expected) = each((5000, "below_reserve 1.00 3750 5000"), (3000, "runs_dry 1.00 450 3000"))
+  loads = [due("A", 150, 600s)]
+  reply = reply_to(loads, hopper(each("3", "0.5"), kg))
+  expect figures(reply) == expected and reply == reply_to(loads, hopper(none, kg))
+}

@@ -120,7 +120,7 @@ fn advice_reply(config: Config, given: Advice, now: Moment) -> AdviceReply {
     at: now,
     status: given.pace.outlook,
     m_per_min: given.pace.speed,
-    message: pace_message(config, given) + queue_message(given),
+    message: pace_message(config, given) + limit_message(given) + queue_message(given),
     empty_in_s: given.empty_in_s,
     on_site_kg: given.on_site_kg,
     counted: given.counted.map(report => report.load),
@@ -144,7 +144,12 @@ fn pace_message(config: Config, given: Advice) -> Text {
   }
 }
 
-// The sentences that follow the pace's, each with a space before it.
+// These sentences follow the pace's, each with a space before it.
+fn limit_message(given: Advice) -> Text {
+  if given.pace.speed == given.unlimited.speed { return "" }
+  " The limit set the speed. Without it, the advice would be {given.unlimited.speed} m/min."
+}
+
 fn queue_message(given: Advice) -> Text {
   var message = ""
   if given.queue?.first() is some(next) {
