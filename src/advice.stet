@@ -23,6 +23,8 @@ pub data Advice {
   queue: List<Tip>?,  // none unless the config has `tip_at_kg`
 }
 
+pub fn Advice.is_held_down(self) -> Bool { @pace.speed < @unlimited.speed }
+
 pub fn advise(config: Config, convoy: Convoy, reading: Reading, now: Moment) -> Advice {
   require not screening.is_stale(config, reading.at, now)
   claim is_right(result, config, convoy, reading, now)
@@ -88,7 +90,8 @@ fn plan_queue(
     allowance_kg: reading.kg_laid_since(config, now),
   }
 
-  chosen = planning.choose(config, site)
+  unlimited = planning.choose(config, site)
+  chosen = planning.hold_down(config, site, unlimited, reading.fastest_allowed(config))
   queue = planning.queue_at(config, site, chosen.speed, now)
   counted = usable.filter(report => is_in(queue, report))
   cooled = usable
@@ -103,7 +106,7 @@ fn plan_queue(
   on_site_kg = supply.on_site_kg
   Advice {
     pace: chosen,
-    unlimited: chosen,
+    unlimited,
     empty_in_s,
     on_site_kg,
     counted,

@@ -4,7 +4,7 @@ import ./config { Config }
 import ./convoy { Convoy }
 import ./load { Report }
 import ./protocol
-import ./samples { due, job, noon }
+import ./samples { due, job, noon, waiting }
 
 // `limit` is that field's JSON, or none to leave it out.
 fn hopper(limit: Str?, kg: Int = 10_000, at: Moment = noon, tipped: List<Text> = []) -> Text {
@@ -115,4 +115,81 @@ test "a warning at the slowest speed is just as it is with no limit" {
   loads = [due("A", 150, 600s)]
   reply = reply_to(loads, hopper(each("3", "0.5"), kg))
   expect figures(reply) == expected and reply == reply_to(loads, hopper(none, kg))
+}
+
+fn planned_reply(loads: [Report], limit: Str?) -> Text {
+  reply_to(loads, hopper(limit), Config { ..job(), tip_at_kg: 4000 })
+}
+
+// The turns in order, and then the excluded loads. Just the loads with turns have to be counted.
+fn loads_in(reply: Str) -> Text {
+  doc = json.parse(reply)
+  queued = doc.at("queue").list(f: tip => tip.at("load").text())
+  expect doc.at("counted").decode<List<Text>>().sorted() == queued.sorted()
+
+  turns = doc.at("queue").list(f: tip => {
+    "({tip.at("load").text()}, {tip.at("tip_in_s").int()}, {tip.at("celsius").json()})"
+  })
+
+  excluded =
+    doc.at("excluded").list(f: entry => { "{entry.at("load").text()}:{entry.at("reason").text()}" })
+
+  (turns + excluded).join(" ")
+}
+
+test "the queue is planned at the limit" {
+  loads = [waiting("A", 150), waiting("B", 140), due("C", 150, 1200s)]
+  reply = planned_reply(loads, "5")
+  expect figures(reply) == "keeps_reserve 5.00 2100 50000"
+  expect loads_in(reply) == "(B, 180, 137.6) (A, 780, 140.5) (C, 1380, 135.5)"
+  expect message(reply)
+    == "Pave at 5.00 m/min. The limit set the speed. Without it, the advice would be 6.00 m/min. "
+      + "Tip B next, in 180 s."
+  expect planned_reply(loads, each("6", "100")) == planned_reply(loads, none)
+}
+
+test "with nothing on the road, the limit is given even if it costs a load" {
+  reply = planned_reply("A B C D E".words().map(id => waiting(id, 150)), "5")
+  expect figures(reply) == "no_load_coming 5.00 2700 90000"
+  expect loads_in(reply)
+    == "(A, 180, 147.6) (B, 780, 140.5) (C, 1380, 135.5) (D, 1980, 130.5) E:cools_in_queue"
+}
+
+// A gets no turn below 1.50 m/min, and the hopper alone then has to last until B comes.
+fn reply_with_cooling_load(due_in: Duration, limit: Str) -> Text {
+  planned_reply([waiting("A", 138), due("B", 160, due_in)], limit)
+}
+
+test "the crew is warned if a load that cools at the limit leaves them short" {
+  (due_in, limit, expected) = each(
+    (2400s, "1.5", "keeps_reserve 1.50 5000 30000"),
+    (2400s, "1.49", "runs_dry 1.49 1006 10000"),
+    (2400s, "0.5", "runs_dry 1.00 1500 10000"),
+    (2880s, "1.6", "below_reserve 1.50 5000 30000"),
+    (2880s, "1.2", "runs_dry 1.20 1250 10000"),
+    (1300s, "1.15", "below_reserve 1.15 3913 10000"),
+  )
+  expect figures(reply_with_cooling_load(due_in, limit)) == expected
+}
+
+test "a slower speed is advised if it has a better status than the limit" {
+  (due_in, limit, expected) = each(
+    (1000s, "1.2", "keeps_reserve 1.20 3750 10000"),
+    (1000s, "1.21", "keeps_reserve 1.20 3750 10000"),
+    (1200s, "1.4", "keeps_reserve 1.00 4500 10000"),
+    (1300s, "1.16", "below_reserve 1.00 4500 10000"),
+  )
+  reply = reply_with_cooling_load(due_in, limit)
+  expect figures(reply) == expected and loads_in(reply).ends_with("A:cools_in_queue")
+}
+
+test "the message says what the limit costs, and doesn't warn against a slower speed that's safe" {
+  expect message(reply_with_cooling_load(1000s, "1.4"))
+    == "Pave at 1.20 m/min. The limit set the speed, and going right up to it would leave too "
+      + "little mix. Without it, the advice would be 4.20 m/min. Tip B next, in 1000 s. "
+      + "At this speed, 1 load will cool in the queue."
+  expect message(reply_with_cooling_load(1300s, "1.1"))
+    == "At 1.10 m/min, the hopper will be below its reserve. The limit set the speed. Without it, "
+      + "the advice would be 3.23 m/min. Tip B next, in 1300 s. "
+      + "At this speed, 1 load will cool in the queue."
 }

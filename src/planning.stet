@@ -53,10 +53,34 @@ pub fn choose(config: Config, site: Site) -> Pace {
     return Pace { outlook: :no_load_coming, speed: slowest_tipping_most(config, site) }
   }
 
+  choose_up_to(config, site, config.max_m_per_min)
+}
+
+// A pace that's over the limit gives way to the limit. But a load may cool in the queue at that
+// speed, so it's judged by its own plan, and a slower speed wins if it has a better outlook.
+pub fn hold_down(config: Config, site: Site, unlimited: Pace, limit: Speed) -> Pace {
+  if unlimited.speed <= limit { return unlimited }
+
+  match unlimited.outlook {
+    :no_load_coming => Pace { outlook: :no_load_coming, speed: limit }
+
+    // Every speed below the unlimited one was found to empty the hopper.
+    :below_reserve | :runs_dry => Pace { outlook: :runs_dry, speed: limit }
+    :keeps_reserve => {
+      best = choose_up_to(config, site, limit)
+      is_limit_as_good = best.outlook is :runs_dry
+        or (best.outlook is :below_reserve and lowest_level(config, site, limit) > 0)
+      if is_limit_as_good { Pace { ..best, speed: limit } } else { best }
+    }
+  }
+}
+
+// The best pace that's no faster than `top`, while a load is on its way.
+fn choose_up_to(config: Config, site: Site, top: Speed) -> Pace {
   var fallback = Pace { outlook: :runs_dry, speed: config.min_m_per_min }
-  for units in reverse config.min_m_per_min.units..config.max_m_per_min.units + 1 {
+  for units in reverse config.min_m_per_min.units..top.units + 1 {
     invariant every tried: Speed {
-      if units <= tried.units and tried <= config.max_m_per_min {
+      if units <= tried.units and tried <= top {
         not keeps_reserve(config, site, tried)
           and if fallback.outlook is :runs_dry or tried < fallback.speed {
             empties(config, site, tried)

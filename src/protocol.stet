@@ -110,17 +110,19 @@ fn apply(config: Config, edit convoy: Convoy, request: Request, now: Moment) -> 
       sent = Reading { at: report.at, kg: report.kg, limit: report.limit_m_per_min?.speed }
       convoy.record_hopper(sent, report.tipped, now)
       reading = convoy.fresh_reading(config, now)
-      :advice(advice_reply(config, advice.advise(config, convoy, reading, now), now))
+      :advice(advice_reply(config, reading, advice.advise(config, convoy, reading, now), now))
     }
   }
 }
 
-fn advice_reply(config: Config, given: Advice, now: Moment) -> AdviceReply {
+fn advice_reply(config: Config, reading: Reading, given: Advice, now: Moment) -> AdviceReply {
   AdviceReply {
     at: now,
     status: given.pace.outlook,
     m_per_min: given.pace.speed,
-    message: pace_message(config, given) + limit_message(given) + queue_message(given),
+    message: pace_message(config, given)
+      + limit_message(config, reading, given)
+      + queue_message(given),
     empty_in_s: given.empty_in_s,
     on_site_kg: given.on_site_kg,
     counted: given.counted.map(report => report.load),
@@ -137,7 +139,7 @@ fn pace_message(config: Config, given: Advice) -> Text {
   below_reserve = "{at_speed}, the hopper will be below its reserve."
   match given.pace.outlook {
     :keeps_reserve => "Pave at {speed}."
-    :below_reserve if is_slowest => below_reserve
+    :below_reserve if is_slowest or given.is_held_down() => below_reserve
     :below_reserve => "{below_reserve} Going slower would empty it."
     :runs_dry => "{runs_dry}, waiting for a load."
     :no_load_coming => "No usable load is on its way. {runs_dry}."
@@ -145,9 +147,17 @@ fn pace_message(config: Config, given: Advice) -> Text {
 }
 
 // These sentences follow the pace's, each with a space before it.
-fn limit_message(given: Advice) -> Text {
-  if given.pace.speed == given.unlimited.speed { return "" }
-  " The limit set the speed. Without it, the advice would be {given.unlimited.speed} m/min."
+fn limit_message(config: Config, reading: Reading, given: Advice) -> Text {
+  if not given.is_held_down() { return "" }
+
+  is_under_limit = given.pace.speed < reading.fastest_allowed(config)
+  caution = if is_under_limit {
+    ", and going right up to it would leave too little mix"
+  } else {
+    ""
+  }
+
+  " The limit set the speed{caution}. Without it, the advice would be {given.unlimited.speed} m/min."
 }
 
 fn queue_message(given: Advice) -> Text {
