@@ -1,3 +1,4 @@
+import ./config { MetresPerMinute }
 import ./load { Degrees }
 import ./samples { job, noon }
 
@@ -60,9 +61,11 @@ test "a crew that tips by the queue doesn't run dry unwarned" (
   trucks: [(u8, u8, u8)],
   hopper_tonnes: u8,
   tip_at_tonnes: u8,
+  limit_cm: u8?,
 ) {
   tip_at_kg = 2000 + 1000 * Int(tip_at_tonnes % 8)
-  reading = Reading { at: noon, kg: 1000 * Int(hopper_tonnes % 32) }
+  limit = limit_cm.map(cm => Speed(MetresPerMinute.units(50 + 2 * Int(cm))))
+  reading = Reading { at: noon, kg: 1000 * Int(hopper_tonnes % 32), limit }
   var convoy = Convoy()
   for n, (due, spare, weight) in trucks.first_items(12) {
     due_in = if due % 3 == 0 { 0s } else { 10s * due }

@@ -3,7 +3,7 @@
 import ./config { Config }
 import ./convoy { Convoy }
 import ./samples
-import ./traffic { Datagram, Load, Message, Outcome, Summary, Tip, Truck }
+import ./traffic { Datagram, Heat, Limit, Load, Message, Outcome, Summary, Tip, Trip, Truck }
 
 // How old a report is when it's first sent.
 table Age        | span: Duration {
@@ -31,13 +31,14 @@ type Step = send(Message) | send_aged(Message, Age) | resend(u8) | pause(Pause)
 type Steps = List<Step> where it.size <= 60
 
 data Heard { at: Moment, load: Load }
+data Reading { at: Moment, kg: Int, limit: Limit? }
 
 // The model keeps all that it has accepted, and works out what's current each time that it's asked.
 type Model {
   tip_at_kg: Int? = none,
   top_cm_per_min: Int = 1000,
   loads: List<Heard> = [],
-  readings: List<(Moment, Int)> = [],
+  readings: List<Reading> = [],
   tips: List<(Truck, Moment)> = [],
 }
 
@@ -57,7 +58,8 @@ fn Model.hear(edit self, datagram: Datagram, now: Moment) -> Outcome {
       load = Load { ..sent, waiting: sent.waiting else false }
       @hear_truck(Heard { at: datagram.at, load }, now)
     }
-    :hopper(weight, tipped) => @hear_paver(datagram.at, weight.kg, tipped, now)
+    :hopper(weight, tipped, limit) =>
+      @hear_paver(Reading { at: datagram.at, kg: weight.kg, limit }, tipped, now)
   }
 }
 
@@ -75,21 +77,22 @@ fn Model.hear_truck(edit self, heard: Heard, now: Moment) -> Outcome {
   :ack("recorded")
 }
 
-fn Model.hear_paver(edit self, at: Moment, kg: Int, tipped: Truck?, now: Moment) -> Outcome {
+fn Model.hear_paver(edit self, sent: Reading, tipped: Truck?, now: Moment) -> Outcome {
+  at = sent.at
   if at > now + 5s { return :refused("future_dated") }
 
-  var newest = @readings.max_by(((read_at, _)) => read_at) else (at, kg)
-  if newest.0 == at and newest.1 != kg { return :refused("conflict") }
-  if newest.0 < at { newest = (at, kg) }
+  var newest = @readings.max_by(reading => reading.at) else sent
+  if newest.at == at and newest != sent { return :refused("conflict") }
+  if newest.at < at { newest = sent }
   @readings.push(newest)
   if tipped is some(truck) {
     @loads.retain(heard => not is_about((truck, at), heard))
     @tips.push((truck, at))
   }
 
-  if newest.0 < now - 120s { return :refused("stale_reading") }
-  if newest.0 > now + 5s { return :refused("future_dated") }
-  :advice(@advise(newest.1, max(now - newest.0, 0s), now))
+  if newest.at < now - 120s { return :refused("stale_reading") }
+  if newest.at > now + 5s { return :refused("future_dated") }
+  :advice(@advise(newest, now))
 }
 
 fn fault(heard: Heard, now: Moment) -> Text? {
@@ -223,7 +226,7 @@ fn Model.trial(
   Trial { advice, counted_kg }
 }
 
-fn Model.advise(self, hopper_kg: Int, reading_age: Duration, now: Moment) -> Summary {
+fn Model.advise(self, reading: Reading, now: Moment) -> Summary {
   var loads = List<Usable>(), faults = List<(Text, Text)>()
   for truck in Truck.all {
     heard = @newest(truck) else continue
@@ -235,18 +238,30 @@ fn Model.advise(self, hopper_kg: Int, reading_age: Duration, now: Moment) -> Sum
   }
 
   // A kilogram is laid in 15 s at 1 cm a minute.
-  laid_kg = (reading_age.micros().ceil_div(1000) * @top_cm_per_min).ceil_div(15_000)
+  laid_kg = (max(now - reading.at, 0s).micros().ceil_div(1000) * @top_cm_per_min).ceil_div(15_000)
   var trials = List<Trial>()
   for cm_per_min in 100..=@top_cm_per_min {
-    trials.push(@trial(loads, hopper_kg, laid_kg, cm_per_min, now))
+    trials.push(@trial(loads, reading.kg, laid_kg, cm_per_min, now))
   }
 
+  var given = best_of(trials)
+  if reading.limit is some(limit) and given.cm_per_min > limit.cm_per_min {
+    allowed = trials.filter(trial => trial.advice.cm_per_min <= max(limit.cm_per_min, 100))
+    at_limit = allowed[allowed.size - 1].advice
+    best = best_of(allowed)
+    given = if best.status == at_limit.status { at_limit } else { best }
+  }
+
+  Summary { ..given, excluded: (faults + given.excluded).sorted() }
+}
+
+fn best_of(trials: [Trial]) -> Summary {
   best = trials.last_where(trial => trial.advice.status == "keeps_reserve")
     else trials.first_where(trial => trial.advice.status == "below_reserve")
     else trials.first_where(trial => trial.advice.status == "runs_dry")
     else trials.min_by(trial => (-trial.counted_kg, trial.advice.cm_per_min))
     else panic("the range has a speed")
-  Summary { ..best.advice, excluded: (faults + best.advice.excluded).sorted() }
+  best.advice
 }
 
 fn expect_agreement(config: Config, steps: Steps) {
@@ -268,7 +283,7 @@ fn expect_agreement(config: Config, steps: Steps) {
 
     // What would the paver be told now? It's asked of copies, so that asking changes nothing.
     var asked = copy convoy, asked_model = copy model
-    question = Datagram { at: now - 1us, message: :hopper(:part, none) }
+    question = Datagram { at: now - 1us, message: :hopper(:part, none, none) }
     expect traffic.deliver(edit asked, question, now, config) == asked_model.hear(question, now)
   }
 }
@@ -280,4 +295,31 @@ test "every reply agrees with the model, as reports are repeated and time passes
 test "every reply agrees with the model when the queue is planned" (steps: Steps) {
   // More loads cool in the queue if the top speed is low.
   expect_agreement(Config { ..samples.job(), max_m_per_min: each(2, 10), tip_at_kg: 4000 }, steps)
+}
+
+// Generated steps seldom have a load that's lost only at the limit, with another still to come.
+test "every limit agrees with the model when a waiting load may cool" {
+  here = Load {
+    truck: :a,
+    trip: :due,
+    heat: each(Heat.warm, Heat.cool),
+    weight: :full,
+    waiting: true,
+  }
+
+  coming = Load {
+    truck: :b,
+    trip: each(Trip.short, Trip.medium, Trip.long),
+    heat: :hot,
+    weight: :full,
+    waiting: none,
+  }
+
+  paver: Message = :hopper(each(traffic.Weight.all), none, each(Limit.all))
+  steps: Steps = [
+    :send(:load(here)),
+    :send(:load(coming)),
+    :send_aged(paver, each(Age.new, Age.recent)),
+  ]
+  expect_agreement(Config { ..samples.job(), tip_at_kg: 4000 }, steps)
 }

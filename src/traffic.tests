@@ -31,9 +31,19 @@ pub table Weight | kg: Int {
   scrap          | 700
 }
 
+// The paver's limits run from under the example job's range to over it.
+pub table Limit | cm_per_min: Int {
+  curve         | 300
+  rollers       | 149
+  crawl         | 110
+  brisk         | 400
+  under_range   | 50
+  over_range    | 1001
+}
+
 // If `waiting` is none, the report leaves that field out.
 pub data Load { truck: Truck, trip: Trip, heat: Heat, weight: Weight, waiting: Bool? }
-pub type Message = load(Load) | hopper(Weight, Truck?)
+pub type Message = load(Load) | hopper(Weight, Truck?, Limit?)
 pub data Datagram { at: Moment, message: Message }
 
 pub fn Datagram.json(self) -> Text {
@@ -52,9 +62,14 @@ pub fn Datagram.json(self) -> Text {
         report.finish()
       }
     }
-    :hopper(weight, tipped) => {
+    :hopper(weight, tipped, limit) => {
       ids: List<Text> = if tipped is some(truck) { [truck.name] } else { [] }
-      dated.put("type", "hopper").put("kg", weight.kg).put("tipped", ids).finish()
+      report = dated.put("type", "hopper").put("kg", weight.kg).put("tipped", ids)
+      if limit is some(sent) {
+        report.decimal("limit_m_per_min", sent.cm_per_min, 2).finish()
+      } else {
+        report.finish()
+      }
     }
   }
 }
@@ -119,8 +134,8 @@ fn final_advice(deliveries: [(Moment, Datagram)], end: Moment) -> List<Outcome> 
   }
 
   [
-    deliver(edit convoy, Datagram { at: end - 24h, message: :hopper(:full, none) }, end),
-    deliver(edit convoy, Datagram { at: end, message: :hopper(:part, none) }, end),
+    deliver(edit convoy, Datagram { at: end - 24h, message: :hopper(:full, none, none) }, end),
+    deliver(edit convoy, Datagram { at: end, message: :hopper(:part, none, none) }, end),
   ]
 }
 
