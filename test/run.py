@@ -50,8 +50,9 @@ def report_load(number, due_s, kg=100_000, celsius=400, **more):
     )
 
 
-def report_hopper(tipped=()):
-    return ask(type="hopper", at=from_now(), kg=100_000, tipped=[load_id(n) for n in tipped])
+def report_hopper(tipped=(), ahead_s=0, **more):
+    ids = [load_id(n) for n in tipped]
+    return ask(type="hopper", at=from_now(ahead_s), kg=100_000, tipped=ids, **more)
 
 
 def check_bad_config(name, value):
@@ -73,6 +74,8 @@ def check_largest_convoy():
     advice = report_hopper()
     print(f"advice on {MAX_LOADS} loads took {(time.monotonic() - started) * 1000:.1f} ms")
     assert advice["m_per_min"] == 0.37 and len(advice["counted"]) == MAX_LOADS, advice
+    advice = report_hopper(limit_m_per_min=0.2)
+    assert advice["m_per_min"] == 0.2 and len(advice["counted"]) == MAX_LOADS, advice
 
     # The longest reply excludes every load, for the reason with the longest name.
     for number in range(MAX_LOADS):
@@ -90,9 +93,9 @@ def check_largest_convoy():
     assert advice["status"] == "no_load_coming" and len(advice["counted"]) == MAX_LOADS, advice
 
 
-def planned_advice(status):
+def planned_advice(status, **more):
     started = time.monotonic()
-    advice = report_hopper()
+    advice = report_hopper(**more)
     took = time.monotonic() - started
     print(f"planning {MAX_LOADS} loads took {took * 1000:.1f} ms, for {status}")
     assert took < 1 and advice["status"] == status, (took, advice["status"])
@@ -117,6 +120,18 @@ def check_largest_queue():
     planned_advice("runs_dry")
 
 
+# Each truck's mix is hot enough for nine minutes, so every speed loses some of them.
+def check_largest_queue_with_limit():
+    for number in range(MAX_LOADS):
+        assert report_load(number, 0, celsius=130, waiting=True)["status"] == "recorded"
+    assert planned_advice("no_load_coming", limit_m_per_min=50)["m_per_min"] == 50
+
+    # Most speeds run dry before this load comes, so they're all planned before the limit is.
+    assert report_load(0, 570)["status"] == "recorded"
+    advice = planned_advice("keeps_reserve", limit_m_per_min=0.4, ahead_s=4)
+    assert advice["m_per_min"] == 0.4 and "limit" in advice["message"], advice
+
+
 def check_server(check, **changes):
     write_config(**changes)
     with subprocess.Popen(COMMAND, stdout=subprocess.PIPE, text=True) as server:
@@ -135,3 +150,4 @@ for bad in [1999, 100_001, 4000.5, "4000", None]:
 check_server(check_largest_convoy)
 check_server(check_largest_queue, kg_per_m=20_000, reserve_kg=2000, tip_at_kg=2000)
 check_server(check_largest_queue, kg_per_m=20_000, tip_at_kg=100_000)
+check_server(check_largest_queue_with_limit, kg_per_m=20_000, reserve_kg=2000, tip_at_kg=2000)
