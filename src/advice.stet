@@ -29,6 +29,12 @@ pub fn advise(config: Config, convoy: Convoy, reading: Reading, now: Moment) -> 
   require not screening.is_stale(config, reading.at, now)
   claim is_right(result, config, convoy, reading, now)
 
+  // The crew is never told to go faster than they've said they can, unless nothing slower is in
+  // range.
+  claim if reading.limit is some(limit) {
+    result.pace.speed <= limit or result.pace.speed == config.min_m_per_min
+  }
+
   // Whatever times a truck gives, its load is on site only if its newest report says so.
   claim result.on_site_kg <= reading.kg + waiting_kg(result.counted)
 
@@ -76,6 +82,7 @@ fn plan_queue(
   proved require config.tip_at_kg == tip_at_kg
   claim splits(result, usable, unusable)
   claim is_planned(result, config, usable, reading, now)
+  claim heeds_limit(result, config, reading)
   claim any supply: Supply {
     is_supply_of(supply, config, reading, result.counted, now)
       and follows_from(result, config, supply)
@@ -218,6 +225,7 @@ pub spec fn is_right(
   now: Moment,
 ) -> Bool {
   accounts_for_loads(given.counted, given.excluded, config, convoy, now)
+    and heeds_limit(given, config, reading)
     and (if config.tip_at_kg is none {
       given.queue is none
     } else {
@@ -227,6 +235,20 @@ pub spec fn is_right(
       is_supply_of(supply, config, reading, given.counted, now)
         and follows_from(given, config, supply)
     }
+}
+
+// A limit only changes a pace that's faster than it. `is_planned` says just how, if there's a
+// queue.
+spec fn heeds_limit(given: Advice, config: Config, reading: Reading) -> Bool {
+  sent = reading.limit else return given.pace == given.unlimited
+  limit = max(sent, config.min_m_per_min)
+  if given.unlimited.speed <= limit {
+    given.pace == given.unlimited
+  } else if config.tip_at_kg is none {
+    given.pace.outlook == given.unlimited.outlook and given.pace.speed == limit
+  } else {
+    config.min_m_per_min <= given.pace.speed <= limit
+  }
 }
 
 // Every load is in one list, once. It's counted by its newest report if that's usable, and is
@@ -263,7 +285,7 @@ spec fn accounts_for_loads(
 }
 
 spec fn follows_from(given: Advice, config: Config, supply: Supply) -> Bool {
-  (config.tip_at_kg is not none or pace.is_right(given.pace, config, supply))
+  (config.tip_at_kg is not none or pace.is_right(given.unlimited, config, supply))
     and pace.is_met(given.pace, config, supply)
     and pace.lasts_for(given.empty_in_s, config, supply, given.pace.speed)
     and given.on_site_kg == supply.on_site_kg
@@ -273,7 +295,7 @@ spec fn usable_loads(config: Config, convoy: Convoy, now: Moment) -> [Report] {
   convoy.reports.values().filter(report => is_usable(config, report, now))
 }
 
-// The pace is the best of all the speeds' plans, and the queue is its plan.
+// The pace is the best of all the speeds' plans, held down to the limit, and the queue is its plan.
 spec fn is_planned(
   given: Advice,
   config: Config,
@@ -285,7 +307,14 @@ spec fn is_planned(
     and gives_each_a_turn(queue, given.counted, config, now)
     and any site: Site {
       is_site_of(site, config, usable, reading, now)
-        and planning.is_right(given.pace, config, site)
+        and planning.is_right(given.unlimited, config, site)
+        and planning.is_held_down(
+          given.pace,
+          config,
+          site,
+          given.unlimited,
+          reading.fastest_allowed(config),
+        )
         and planning.is_queue_at(queue, config, site, given.pace.speed, now)
     }
 }

@@ -13,6 +13,13 @@ pub data Reading {
 
 // The fastest speed that may be advised on this reading. It's always in the crew's range.
 pub fn Reading.fastest_allowed(self, config: Config) -> Speed {
+  claim pace.is_in_range(config, result)
+  claim if @limit is some(limit) and limit < config.max_m_per_min {
+    result == max(limit, config.min_m_per_min)
+  } else {
+    result == config.max_m_per_min
+  }
+
   limit = @limit else return config.max_m_per_min
   limit.clamp(config.min_m_per_min, config.max_m_per_min)
 }

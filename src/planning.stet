@@ -5,7 +5,7 @@ import ./config { Config, MetresPerMinute, Speed, TipAtKg }
 import ./hopper { HopperKg }
 import ./line { Line, Second, Truck, is_celsius_at }
 import ./load { Celsius, LoadId }
-import ./pace { Pace, is_in_range, parts_per_kg }
+import ./pace { Outlook, Pace, is_in_range, parts_per_kg }
 import ./turns { Paver, Turn, are_sound, has_turn, is_plan }
 
 // All that the plans start from.
@@ -59,13 +59,21 @@ pub fn choose(config: Config, site: Site) -> Pace {
 // A pace that's over the limit gives way to the limit. But a load may cool in the queue at that
 // speed, so it's judged by its own plan, and a slower speed wins if it has a better outlook.
 pub fn hold_down(config: Config, site: Site, unlimited: Pace, limit: Speed) -> Pace {
+  proved require is_right(unlimited, config, site) and is_in_range(config, limit)
+  claim is_held_down(result, config, site, unlimited, limit)
+  claim is_met(result, config, site)
+
   if unlimited.speed <= limit { return unlimited }
 
   match unlimited.outlook {
     :no_load_coming => Pace { outlook: :no_load_coming, speed: limit }
 
     // Every speed below the unlimited one was found to empty the hopper.
-    :below_reserve | :runs_dry => Pace { outlook: :runs_dry, speed: limit }
+    :below_reserve | :runs_dry => {
+      spec best = Pace { outlook: :runs_dry, speed: config.min_m_per_min }
+      prove is_best_up_to(best, config, site, limit)
+      Pace { outlook: :runs_dry, speed: limit }
+    }
     :keeps_reserve => {
       best = choose_up_to(config, site, limit)
       is_limit_as_good = best.outlook is :runs_dry
@@ -77,6 +85,9 @@ pub fn hold_down(config: Config, site: Site, unlimited: Pace, limit: Speed) -> P
 
 // The best pace that's no faster than `top`, while a load is on its way.
 fn choose_up_to(config: Config, site: Site, top: Speed) -> Pace {
+  proved require is_in_range(config, top)
+  claim is_best_up_to(result, config, site, top)
+
   var fallback = Pace { outlook: :runs_dry, speed: config.min_m_per_min }
   for units in reverse config.min_m_per_min.units..top.units + 1 {
     invariant every tried: Speed {
@@ -210,24 +221,67 @@ proof fn delivered_before(site: Site, planned: [Turn], at: Int) {
 // The rest of this file defines the claims' terms.
 
 pub spec fn is_right(pace: Pace, config: Config, site: Site) -> Bool {
+  if is_load_coming(site) {
+    is_best_up_to(pace, config, site, config.max_m_per_min)
+  } else {
+    pace.outlook is :no_load_coming
+      and is_in_range(config, pace.speed)
+      and is_slowest_tipping_most(pace.speed, config, site)
+  }
+}
+
+spec fn is_best_up_to(pace: Pace, config: Config, site: Site, top: Speed) -> Bool {
   speed = pace.speed
-  is_in_range(config, speed)
-    and (pace.outlook is :no_load_coming) == not is_load_coming(site)
-    and match pace.outlook {
-      :keeps_reserve => keeps_reserve(config, site, speed) and every faster: Speed {
-        if speed < faster <= config.max_m_per_min { not keeps_reserve(config, site, faster) }
-      }
-      :below_reserve => not empties(config, site, speed) and every other: Speed {
-        if is_in_range(config, other) {
-          not keeps_reserve(config, site, other)
-            and (other >= speed or empties(config, site, other))
-        }
-      }
-      :runs_dry => speed == config.min_m_per_min and every other: Speed {
-        if is_in_range(config, other) { empties(config, site, other) }
-      }
-      :no_load_coming => is_slowest_tipping_most(speed, config, site)
+  config.min_m_per_min <= speed <= top and match pace.outlook {
+    :keeps_reserve => keeps_reserve(config, site, speed) and every faster: Speed {
+      if speed < faster <= top { not keeps_reserve(config, site, faster) }
     }
+    :below_reserve => not empties(config, site, speed) and every other: Speed {
+      if config.min_m_per_min <= other <= top {
+        not keeps_reserve(config, site, other) and (other >= speed or empties(config, site, other))
+      }
+    }
+    :runs_dry => speed == config.min_m_per_min and every other: Speed {
+      if config.min_m_per_min <= other <= top { empties(config, site, other) }
+    }
+    :no_load_coming => false
+  }
+}
+
+// A pace that's over the limit becomes the limit, unless a slower speed has a better outlook.
+pub spec fn is_held_down(
+  pace: Pace,
+  config: Config,
+  site: Site,
+  unlimited: Pace,
+  limit: Speed,
+) -> Bool {
+  if unlimited.speed <= limit { return pace == unlimited }
+  if not is_load_coming(site) {
+    return pace.outlook is :no_load_coming and pace.speed == limit
+  }
+
+  any best: Pace {
+    is_best_up_to(best, config, site, limit)
+      and pace.outlook == best.outlook
+      and pace.speed
+        == if outlook_at(config, site, limit) == best.outlook { limit } else { best.speed }
+  }
+}
+
+spec fn outlook_at(config: Config, site: Site, speed: Speed) -> Outlook {
+  if keeps_reserve(config, site, speed) { return :keeps_reserve }
+  if empties(config, site, speed) { :runs_dry } else { :below_reserve }
+}
+
+// This speed's own plan is enough for what the outlook promises, however the speed was chosen.
+pub spec fn is_met(pace: Pace, config: Config, site: Site) -> Bool {
+  match pace.outlook {
+    :keeps_reserve => keeps_reserve(config, site, pace.speed)
+    :below_reserve => not empties(config, site, pace.speed)
+    :runs_dry => true
+    :no_load_coming => not is_load_coming(site)
+  }
 }
 
 // The queue has this speed's turns in order, each with its load's temperature at that second.

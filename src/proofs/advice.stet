@@ -89,7 +89,7 @@ proof fn counted_loads_meet_outlook(
 ) {
   require is_site_of(site, config, usable, reading, now)
     and usable.all_distinct(report => report.load)
-  require planning.is_right(chosen, config, site)
+  require planning.is_met(chosen, config, site)
   require planning.is_queue_at(queue, config, site, chosen.speed, now)
 
   spec counted = usable.filter(report => is_queued(report, queue))
