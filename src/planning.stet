@@ -90,6 +90,7 @@ fn choose_up_to(config: Config, site: Site, top: Speed) -> Pace {
 
   var fallback = Pace { outlook: :runs_dry, speed: config.min_m_per_min }
   for units in reverse config.min_m_per_min.units..top.units + 1 {
+    // No speed so far keeps the reserve, and those below the fallback empty the hopper.
     invariant every tried: Speed {
       if units <= tried.units and tried <= top {
         not keeps_reserve(config, site, tried)
@@ -99,6 +100,7 @@ fn choose_up_to(config: Config, site: Site, top: Speed) -> Pace {
       }
     }
 
+    // Once a speed is found that doesn't empty the hopper, the fallback is such a speed.
     invariant if fallback.outlook is :runs_dry {
       fallback.speed == config.min_m_per_min
     } else {

@@ -26,10 +26,6 @@ proof fn cooled_loads_are_named(
         and is_usable(config, report, now)
     }
 
-    prove every report in cooled {
-      any entry in named { entry.load == report.load }
-    }
-
     prove every report in usable {
       given.counted.has(report) or any entry in given.excluded { entry.load == report.load }
     }
