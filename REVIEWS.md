@@ -26,3 +26,28 @@ The owner has already settled the rest. They're still so:
 8. **The advice doesn't look past the last load.** With 3,000 kg in the hopper, and 1,000 kg due in 5 s, it's "Pave at 10.00 m/min." Only `empty_in_s`, 59, shows that the mix is ending.
 9. **An id that's used again within 12 hours of its tip is in none of the advice's lists,** so the crew isn't told that the load was left out.
 10. **Any sender is believed.** One made-up waiting load turned `runs_dry` into `keeps_reserve` at 10.00 m/min, and once the table was filled with junk, a real truck got `full`.
+
+## 2027-01-06, of 7a60e96: no bug found
+
+The code is as in the review above, so this one looked at time passing, and at how the server is started. Tried on the built server, with a tracer that set its clock:
+- The clock set back by 3 s, 5 s and an hour, and then catching up. The clock set 3 and 15 hours ahead, and then put right.
+- The limits of 5 s, 120 s, and 2, 12 and 14 hours, each at the limit and a microsecond past it.
+- 120 shifts of 12 punctual trucks, with and without `tip_at_kg`, in which the paver did as advised every 5 s. The hopper never emptied.
+- 20 days of 15 hours, with limits that came and went, and 274,000 datagrams that were delayed by up to 2.5 hours or repeated, while others were lost. Every ack was right, each load was listed once, no stale, cold or tipped one counted, `on_site_kg` added up, and the speed kept to the limit.
+- Times with offsets or nanoseconds, or in the years 0 and 9999, and limits written with exponents or 3,000 zeros.
+
+And on the real clock:
+- IPv6 and a host name. A config that came through a link or a pipe, had a byte-order mark or a repeated field, or was overwritten while in use.
+- A pause with a report waiting, and a stop during large plans. Memory stayed at 3.4 MB over 200,000 requests.
+
+Only loopback addresses were tried.
+
+### For the owner to decide
+These follow a ticket, README.md or NOTES.md too, and aren't in the list above. They use the same job, hopper and loads, without `tip_at_kg`.
+
+11. **Each report starts the cooling table again, so the verdict on a truck that cools just as the table says can change on the way.** A is at 149 °C and due in 1,800 s, so it will arrive at 131 °C, and it counts. Ten minutes later it reports 141 °C, and is `too_cold`. With 14,000 kg in the hopper and another load due in 2,400 s, that's `runs_dry`. It counts again once it's waiting. A table that starts slowly errs the unsafe way. With 2 degrees lost by 20 minutes and 42 by 60, a load at 140 °C that's due in 40 minutes is `too_cold`. Halfway it reports 138 °C and counts, though the table from its first report has it arrive at 118 °C. Should such a table be refused, or the table be counted from a load's first report?
+12. **A truck that falls silent can speed the paver up.** A is due in 300 s, and B, at 165 °C, in 3,280 s. The advice is 1.28 m/min. A second later B's report is stale, and it's "Pave at 4.00 m/min.", though B is still coming. Only `excluded` and `empty_in_s` show it. This is gap 8 meeting a lost signal. Should `message` say when a load is stale?
+13. **A punctual truck can bring a false `runs_dry`.** The advice runs the hopper down to the reserve just as A is due, and A is `overdue` from then until it reports `waiting`. With 2,000 kg left and B due in 580 s, 5.25 m/min becomes `runs_dry` at 1.00, and is 5.24 again when A reports 10 s later. In the 120 shifts, whose trucks reported every 30 s, all 172 `runs_dry` advices came while a punctual truck was `overdue`. Should README.md tell a truck to report the moment that it arrives?
+14. **A slip in `tipped` gets no warning.** T-17 waits, and B is due in 1,200 s. A hopper of 24,000 kg that names `t-17` counts that load twice, and gets 5.25 m/min, not 2.75. One that names B by mistake drops B from every list, and B's truck is told `tipped`, so it stops reporting. The paver can't take that back. Should `message` mention a newly named id that's unknown, or still on the road?
+15. **Yesterday's tips can take away today's load.** README.md says to go on naming the last few loads. If the paver still names T1 a day later, a new T1 that was counting is then in no list, as in gap 9.
+16. **A clock that's wrong for a moment can double a load.** If one datagram comes while the server's clock is 15 hours ahead, every tip is forgotten. A tipped truck that reports again then counts, until the paver names it again: 5.25 m/min, not 2.75. README.md warns only of clocks that are set back. That case is as NOTES.md says, and still so: 3,596 s after an hour's setback, a truck's report of 100 °C is `superseded`, and a hopper of 3,000 kg with a limit of 2 gets `keeps_reserve` at 3.48 m/min, from the hour-old reports.
