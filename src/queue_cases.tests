@@ -140,7 +140,9 @@ test "a load that cools in one advice's queue can count in the next" {
   expect loads_in(reply_to(loads, [hopper(), hopper(4000, noon + 1s)])) == "(A, 0, 130.1)"
 }
 
-fn message_for(loads: [Report]) -> Text { json.parse(reply_to(loads)).at("message").text() }
+fn message(reply: Str) -> Text { json.parse(reply).at("message").text() }
+
+fn message_for(loads: [Report]) -> Text { message(reply_to(loads)) }
 
 test "the message names the next load to tip, and says how many cool in the queue" {
   expect message_for([waiting("A", 150), waiting("B", 140), due("C", 150, 1200s)])
@@ -163,4 +165,37 @@ test "a warning calls a speed the slowest only if it is" {
   expect message_for(all_waiting("A B C D E", 150))
     == "No usable load is on its way. At 6.33 m/min, the hopper will be empty in 2606 s. "
       + "Tip A next, in 143 s."
+}
+
+fn reply_after_delay(loads: [Report], age: Duration) -> Text {
+  reply_to(loads, [hopper(at: noon - age)])
+}
+
+test "after a delayed reading, the message gives the soonest tip as well as the first turn" {
+  loads = all_waiting("A B", 150) + [due("C", 150, 600s)]
+  (age, on_site_kg, soonest) =
+    each((70s, 45_333, "in 20 s"), (100s, 43_333, "now"), (1s, 49_933, "in 89 s"))
+  reply = reply_after_delay(loads, age)
+  expect figures(reply).starts_with("keeps_reserve 10.00 ")
+  expect figures(reply).ends_with(" {on_site_kg}")
+  expect loads_in(reply) == "(A, 90, 148.8) (B, 390, 144.8) (C, 690, 141.2)"
+  expect message(reply)
+    == "Pave at 10.00 m/min. Tip A next, in 90 s. The hopper reading is delayed, so the soonest "
+      + "tip is {soonest}. Tip as soon as there's room."
+}
+
+test "a reading that's under a second old gets no soonest tip" {
+  loads = all_waiting("A B", 150) + [due("C", 150, 600s)]
+  expect message(reply_after_delay(loads, each(500ms, 1s - 1us, -5s)))
+    == "Pave at 10.00 m/min. Tip A next, in 90 s."
+}
+
+test "the soonest tip waits for a counted truck, and is left out if it's the first turn" {
+  expect message(reply_after_delay([due("A", 150, 70s), due("B", 150, 400s)], 30s))
+    == "Pave at 9.75 m/min. Tip A next, in 93 s. The hopper reading is delayed, so the soonest "
+      + "tip is in 70 s. Tip as soon as there's room."
+  expect message(reply_after_delay([due("A", 150, 600s)], 30s))
+    == "Pave at 1.50 m/min. Tip A next, in 600 s."
+  expect message(reply_after_delay([due("A", 150, 600s), waiting("B", 130.1)], 30s))
+    == "Pave at 1.50 m/min. Tip A next, in 600 s. At this speed, 1 load will cool in the queue."
 }
