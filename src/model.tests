@@ -9,6 +9,7 @@ import ./traffic { Datagram, Heat, Limit, Load, Message, Outcome, Summary, Tip, 
 table Age        | span: Duration {
   new            | 0s
   recent         | 1500us
+  barely_delayed | 1s
   delayed        | 30s
   slightly_ahead | -5s
   barely_fresh   | 120s
@@ -252,7 +253,21 @@ fn Model.advise(self, reading: Reading, now: Moment) -> Summary {
     given = if best.status == at_limit.status { at_limit } else { best }
   }
 
-  Summary { ..given, excluded: (faults + given.excluded).sorted() }
+  is_delayed = now - reading.at >= 1s
+  soonest_tip_s = if is_delayed { @early_tip(given, loads, reading.kg - laid_kg) } else { none }
+  Summary { ..given, excluded: (faults + given.excluded).sorted(), soonest_tip_s }
+}
+
+// The first second before the first turn at which a counted truck may have to tip.
+fn Model.early_tip(self, given: Summary, loads: [Usable], hopper_kg: Int) -> Int? {
+  tip_at_kg = try @tip_at_kg
+  first_turn = try given.queue?.first()
+  for second in 0..first_turn.second {
+    is_there = loads.any(load => given.counted.has(load.name()) and load.first <= second)
+    if is_there and hopper_kg * 15 - given.cm_per_min * second <= tip_at_kg * 15 { return second }
+  }
+
+  none
 }
 
 fn best_of(trials: [Trial]) -> Summary {
@@ -321,5 +336,21 @@ test "every limit agrees with the model when a waiting load may cool" {
     :send(:load(coming)),
     :send_aged(paver, each(Age.new, Age.recent)),
   ]
+  expect_agreement(Config { ..samples.job(), tip_at_kg: 4000 }, steps)
+}
+
+test "every delay to a reading agrees with the model, wherever the first truck is" {
+  trip = each(Trip.due, Trip.near, Trip.short)
+  first = Load {
+    truck: :a,
+    trip,
+    heat: each(Heat.hot, Heat.cool),
+    weight: :full,
+    waiting: trip is :due,
+  }
+
+  second = Load { truck: :b, trip: :medium, heat: :warm, weight: :part, waiting: none }
+  paver: Message = :hopper(each(traffic.Weight.all), none, each(none, Limit.curve))
+  steps: Steps = [:send(:load(first)), :send(:load(second)), :send_aged(paver, each(Age.all))]
   expect_agreement(Config { ..samples.job(), tip_at_kg: 4000 }, steps)
 }

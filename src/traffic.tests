@@ -85,6 +85,7 @@ pub data Summary {
   counted: List<Text>,
   excluded: List<(Text, Text)>,
   queue: List<Tip>?,
+  soonest_tip_s: Int? = none,  // what the message gives, if anything
 }
 
 pub data Tip { load: Text, second: Int, tenths: Int }  // tenths of a degree
@@ -114,8 +115,15 @@ pub fn deliver(
         second: tip.at("tip_in_s").int(),
         tenths: tip.at("celsius").decimal(0, 4000, 1),
       }),
+      soonest_tip_s: soonest_tip_in(reply.at("message").text()),
     })
   }
+}
+
+fn soonest_tip_in(message: Str) -> Int? {
+  when = (try message.cut_text("soonest tip is ").1).cut('.').0
+  if when == "now" { return 0 }
+  when.trim_prefix("in ").trim_suffix(" s").to_int() else panic("the soonest tip has no time")
 }
 
 // A report that's made some time before the end, and reaches the server once or more. Each delay is
