@@ -16,6 +16,7 @@
 9. With `tip_at_kg`, every counted load has one turn, no sooner than it arrives, and is still hot enough then.
 10. The advised speed is never above the newest reading's limit, unless it's the slowest in the range.
 11. Where the advice is at or under the limit, the reply is exactly that of a paver that sends no limit.
+12. After a delayed reading, the crew is told the soonest that a truck may have to tip.
 
 ## Other rules
 - Rounding errs toward safety: speeds go down to 0.01 m/min, arrivals up to a whole second, and heat loss up to 0.1 degree.
@@ -28,6 +29,7 @@
 - Without `tip_at_kg`, and with no usable load on its way, the advice is the slowest speed, however much mix is waiting at the paver.
 - With `tip_at_kg`, each speed in the range, in steps of 0.01, is judged by its own plan for the usable loads. Nothing of a plan is remembered for the next advice.
 - A plan starts from the newest reading, with nothing off for its age, and its hopper never goes below empty. Turns fall on whole seconds from now, and may share one.
+- The soonest tip is the first whole second at which a counted truck is there, and the reading, less its allowance for age and what the advised speed lays, is `tip_at_kg` or less. `message` gives it if the newest reading is at least 1 s old and it comes before the first turn. It names no truck, and the one that's there by then may not have the first turn.
 - A turn comes at the first second when the hopper holds `tip_at_kg` or less, and a truck that's there is hot enough. Of those trucks, the one whose last hot-enough second comes soonest tips, and a tie goes to the first id in ASCII order.
 - In a plan, a waiting truck is there from second 0, and any other from its arrival, rounded up. A load that turns cold during that rounding is `cools_in_queue`, even if nothing is ahead of it.
 - A load is hot enough while the cooling table, counted from its report, reaches that far and leaves it at `min_celsius` or more. One whose report is dated ahead loses no heat until that time.

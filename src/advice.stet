@@ -6,7 +6,7 @@ import ./convoy { Convoy, max_loads }
 import ./hopper { Reading }
 import ./line { Line, is_celsius_at }
 import ./load { LoadId, Report }
-import ./pace { Arrival, OnSiteKg, Pace, Supply }
+import ./pace { Arrival, OnSiteKg, Pace, Supply, parts_per_kg }
 import ./planning { Site, Tip }
 import ./screening { Exclusion, is_first_reason, is_usable }
 import ./turns { Turn, has_turn }
@@ -20,7 +20,8 @@ pub data Advice {
   on_site_kg: OnSiteKg,
   counted: List<Report>,
   excluded: List<Excluded>,
-  queue: List<Tip>?,  // none unless the config has `tip_at_kg`
+  queue: List<Tip>?,           // none unless the config has `tip_at_kg`
+  soonest_tip_s: Int? = none,  // none unless a delayed reading puts it before the first turn
 }
 
 pub fn Advice.is_held_down(self) -> Bool { @pace.speed < @unlimited.speed }
@@ -111,6 +112,8 @@ fn plan_queue(
   proof counted_loads_meet_outlook(chosen, queue, supply, config, site, usable, reading, now)
   empty_in_s = pace.seconds_until_empty(config, supply, chosen.speed)
   on_site_kg = supply.on_site_kg
+  soonest_s = soonest_tip(config, tip_at_kg, reading, counted, chosen.speed, now)
+  is_early = soonest_s is some(second) and queue.first() is some(next) and second < next.tip_in_s
   Advice {
     pace: chosen,
     unlimited,
@@ -119,7 +122,27 @@ fn plan_queue(
     counted,
     excluded: unusable + cooled,
     queue,
+    soonest_tip_s: if is_early and now - reading.at >= 1s { soonest_s } else { none },
   }
+}
+
+// The first second at which a counted truck is there, and the hopper may have room for it. Unlike
+// a plan, this allows for the reading's age.
+fn soonest_tip(
+  config: Config,
+  tip_at_kg: TipAtKg,
+  reading: Reading,
+  counted: [Report],
+  speed: Speed,
+  now: Moment,
+) -> Int? {
+  proved require every report in counted { is_usable(config, report, now) }
+  proved require not screening.is_stale(config, reading.at, now)
+
+  there_s = try counted.map(report => line.ready_second(report, now)).min()
+  excess_kg = reading.kg - reading.kg_laid_since(config, now) - tip_at_kg
+  room_s = (excess_kg * parts_per_kg).ceil_div(speed.units * config.kg_per_m.units)
+  max(room_s, there_s)
 }
 
 fn is_in(queue: [Tip], report: Report) -> Bool {

@@ -53,7 +53,7 @@ pub fn Line.of(config: Config, usable: [Report], now: Moment) -> Line {
 }
 
 // An arrival is rounded up, so that no truck is expected early.
-fn ready_second(report: Report, now: Moment) -> Second {
+pub fn ready_second(report: Report, now: Moment) -> Second {
   proved require report.waiting or 0s < report.arrival - now <= 25h
   claim is_ready_second(result, report, now)
 

@@ -166,6 +166,12 @@ fn queue_message(given: Advice) -> Text {
     message.add(" Tip {next.load} next, in {next.tip_in_s} s.")
   }
 
+  if given.soonest_tip_s is some(second) {
+    when = if second == 0 { "now" } else { "in {second} s" }
+    message.add(" The hopper reading is delayed, so the soonest tip is {when}.")
+    message.add(" Tip as soon as there's room.")
+  }
+
   cooled = given.excluded.count(entry => entry.reason is :cools_in_queue)
   if cooled > 0 {
     message.add(" At this speed, {cooled.with_noun("load", "loads")} will cool in the queue.")
