@@ -61,3 +61,42 @@ test "any other tip_at_kg is refused by name" {
   expect json.decode_strict<Config>(bad) fails json.Error { .. }
   _ = json.decode_strict<Config>(bad) catch e { expect "{e}".contains("tip_at_kg") }
 }
+
+// The example job's JSON, with these rows of minutes and degrees lost after the first.
+fn with_cooling(rows: [(Int, Text)]) -> Text {
+  later = rows.map(((minutes, lost)) => ",\{\"minutes\":{minutes},\"celsius_lost\":{lost}}")
+  `{"kg_per_m":400,"min_m_per_min":1,"max_m_per_min":10,"min_celsius":130,`
+    + `"cooling":[{"minutes":0,"celsius_lost":0}`
+    + "{later.join("")}]}"
+}
+
+test "a cooling table that starts slowly is refused, with its name and the reason" {
+  bad = with_cooling(
+    each(
+      [(20, "2"), (60, "42")],
+      [(10, "4"), (20, "9.1")],
+      [(60, "6"), (61, "9")],
+      // No row is steep enough by itself, but the last two lose 1.2 degrees more than the first
+      // two.
+      [(10, "4"), (20, "8"), (30, "12.6"), (40, "17.2")],
+      // The last minute loses 1.1 degrees, and the first 0.099, which would round up to 0.1.
+      [(100, "9.9"), (101, "11")],
+    )
+  )
+  expect json.decode_strict<Config>(bad) fails json.Error { .. }
+  _ = json.decode_strict<Config>(bad) catch e {
+    expect "{e}".contains("cooling") and "{e}".contains("from minute 0")
+  }
+}
+
+test "a later stretch may lose up to a degree more than the first, and more than the one before" {
+  good = with_cooling(
+    each(
+      [(10, "4"), (20, "9")],
+      [(10, "10"), (20, "12"), (30, "20")],
+      [(100, "10"), (101, "11.1")],
+      List.filled_by(1440, n => (n + 1, "{(n + 1) / 10}")),
+    )
+  )
+  expect json.decode_strict<Config>(good) succeeds
+}
