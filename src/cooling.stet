@@ -73,6 +73,15 @@ pub proof fn loss_never_falls(rows: Table, earlier: Duration, later: Duration) {
   }
 }
 
+// Each report starts the table again. That can't hide over a degree of what a load loses on a trip.
+pub proof fn new_report_hides_little(rows: Table, gone: Minutes, left: Minutes) {
+  claim if loss(rows, 1m * (gone + left)) is some(whole) {
+    loss(rows, 1m * gone) is some(so_far)
+      and loss(rows, 1m * left) is some(foreseen)
+      and whole.units <= so_far.units + foreseen.units + 10
+  }
+}
+
 // At this time, `lost` is on the straight line between two rows, or under a tenth of a degree
 // above.
 spec fn is_on_line(from: Row, to: Row, micros: Int, lost: Celsius) -> Bool {
