@@ -17,10 +17,12 @@
 10. The advised speed is never above the newest reading's limit, unless it's the slowest in the range.
 11. Where the advice is at or under the limit, the reply is exactly that of a paver that sends no limit.
 12. After a delayed reading, the crew is told the soonest that a truck may have to tip.
+13. Starting the cooling table again at a new report hides at most 1 degree of the loss that the earlier report foresaw.
 
 ## Other rules
 - Rounding errs toward safety: speeds go down to 0.01 m/min, arrivals up to a whole second, and heat loss up to 0.1 degree.
 - Mix exactly at the minimum is usable, and a report exactly at the age limit is fresh. A hopper that reaches zero just as a truck arrives has run dry.
+- A cooling table is judged by its unrounded straight lines, and a stretch that loses exactly 1 degree more than the one from minute 0 is accepted.
 - `waiting` is `true` or `false`, and any other value, even `null`, is refused as `malformed`.
 - An overdue report is recorded like any other, and replaces an older one, even one that said `waiting`.
 - A load with several faults gets the first of `stale`, `future_dated`, `overdue`, `past_cooling_table` and `too_cold`. Only a load with none of those can be `cools_in_queue`.

@@ -12,14 +12,71 @@ pub data Row is Json { minutes: Minutes, celsius_lost: Celsius }
 
 const start = Row { minutes: 0, celsius_lost: 0 }
 
+// The messages name the setting, since the error for a config file doesn't always.
 pub type Table = List<Row>
   where it.size >= 2 and it[0] == start and is_rising(it),
-    "must begin with no loss at 0 minutes, and go on to later times with losses that never fall"
+    "cooling must begin with no loss at 0 minutes, and go on to later times with no less lost",
+    starts_steeply(it),
+    "cooling can't lose over 1 degree more in a later stretch than in one as long from minute 0"
 
 fn is_rising(rows: [Row]) -> Bool {
   every i in 1..rows.size {
     rows[i - 1].minutes < rows[i].minutes and rows[i - 1].celsius_lost <= rows[i].celsius_lost
   }
+}
+
+// No stretch of whole minutes loses over a degree more than one of that length from minute 0. The
+// server can't know when a load began to cool, so it has to start the table again at each report.
+fn starts_steeply(rows: [Row]) -> Bool {
+  require rows.size >= 2 and rows[0] == start and is_rising(rows)
+  claim result == every end in 0..rows[rows.size - 1].minutes + 1 {
+    every begin in 0..end + 1 { is_fair_stretch(rows, begin, end) }
+  }
+
+  lost = List.filled_by(rows[rows.size - 1].minutes + 1, minute => unrounded_loss(rows, minute))
+  for end in 0..lost.size {
+    invariant every done in 0..end {
+      every begin in 0..done + 1 { is_fair_stretch(rows, begin, done) }
+    }
+
+    for begin in 0..end + 1 {
+      invariant every done in 0..begin { is_fair_stretch(rows, done, end) }
+
+      is_fair = is_within_a_degree(lost[end], lost[begin], lost[end - begin])
+      prove is_fair == is_fair_stretch(rows, begin, end)
+      if not is_fair { return false }
+    }
+  }
+
+  true
+}
+
+// A loss of `tenths / per` tenths of a degree.
+data Fraction { tenths: Int, per: Int }
+  where 0 <= tenths <= 4000 * max_minutes and 1 <= per <= max_minutes
+
+fn unrounded_loss(rows: [Row], minute: Int) -> Fraction {
+  require rows.size >= 2 and rows[0] == start and is_rising(rows)
+  require 0 <= minute <= rows[rows.size - 1].minutes
+  claim any i in 1..rows.size { is_exact(rows[i - 1], rows[i], minute, result) }
+  claim never panics
+  claim terminates
+
+  var i = 1
+  while rows[i].minutes < minute { i += 1 }
+  (from, to) = (rows[i - 1], rows[i])
+  Fraction {
+    tenths: from.celsius_lost.units * (to.minutes - minute)
+      + to.celsius_lost.units * (minute - from.minutes),
+    per: to.minutes - from.minutes,
+  }
+}
+
+// Whether `whole` is at most a degree more than the other two together.
+fn is_within_a_degree(whole: Fraction, first: Fraction, second: Fraction) -> Bool {
+  per = first.per * second.per
+  allowed = first.tenths * second.per + second.tenths * first.per + 10 * per
+  whole.tenths * per <= allowed * whole.per
 }
 
 pub fn Row.micros(self) -> Int {
@@ -80,6 +137,103 @@ pub proof fn new_report_hides_little(rows: Table, gone: Minutes, left: Minutes) 
       and loss(rows, 1m * left) is some(foreseen)
       and whole.units <= so_far.units + foreseen.units + 10
   }
+
+  if loss(rows, 1m * (gone + left)) is some(whole)
+      and loss(rows, 1m * gone) is some(so_far)
+      and loss(rows, 1m * left) is some(foreseen) {
+    loss_is_rounded_up(rows, gone + left, whole)
+    loss_is_rounded_up(rows, gone, so_far)
+    loss_is_rounded_up(rows, left, foreseen)
+    prove is_fair_stretch(rows, gone, gone + left)
+    rounding_keeps_a_degree(
+      unrounded_loss(rows, gone + left),
+      unrounded_loss(rows, gone),
+      unrounded_loss(rows, left),
+      whole,
+      so_far,
+      foreseen,
+    )
+  }
+}
+
+proof fn loss_is_rounded_up(rows: Table, minute: Int, lost: Celsius) {
+  require 0 <= minute <= max_minutes and loss(rows, 1m * minute) == lost
+  claim minute <= rows[rows.size - 1].minutes and rounds_up_to(unrounded_loss(rows, minute), lost)
+
+  prove every j in 0..rows.size {
+    every i in 0..j { rows[i].minutes < rows[j].minutes }
+  }
+
+  spec exact = unrounded_loss(rows, minute)
+  prove every j in 1..rows.size {
+    every i in 1..rows.size {
+      if is_exact(rows[i - 1], rows[i], minute, exact)
+          and is_on_line(rows[j - 1], rows[j], minute * 60_000_000, lost) {
+        rounds_up_to(exact, lost)
+      }
+    }
+  } by {
+    lines_agree(rows[i - 1], rows[i], rows[j - 1], rows[j], minute, exact, lost)
+  }
+}
+
+// A minute can be on two lines, if it's at the row where they meet.
+proof fn lines_agree(
+  from: Row,
+  to: Row,
+  other_from: Row,
+  other_to: Row,
+  minute: Int,
+  exact: Fraction,
+  lost: Celsius,
+) {
+  claim if is_exact(from, to, minute, exact)
+      and is_on_line(other_from, other_to, minute * 60_000_000, lost)
+      and ((from == other_from and to == other_to) or to == other_from or from == other_to) {
+    rounds_up_to(exact, lost)
+  }
+}
+
+proof fn rounding_keeps_a_degree(
+  whole: Fraction,
+  first: Fraction,
+  second: Fraction,
+  a: Celsius,
+  b: Celsius,
+  c: Celsius,
+) {
+  require is_within_a_degree(whole, first, second)
+  require rounds_up_to(whole, a) and rounds_up_to(first, b) and rounds_up_to(second, c)
+  claim a.units <= b.units + c.units + 10
+
+  spec per = first.per * second.per
+  spec most = b.units + c.units + 10
+  prove first.tenths * second.per <= b.units * per
+  prove second.tenths * first.per <= c.units * per
+  prove whole.tenths * per <= most * per * whole.per
+  prove whole.tenths <= most * whole.per
+}
+
+// The stretch between these minutes loses at most a degree more than one as long from minute 0.
+spec fn is_fair_stretch(rows: [Row], begin: Int, end: Int) -> Bool {
+  opaque
+  is_within_a_degree(
+    unrounded_loss(rows, end),
+    unrounded_loss(rows, begin),
+    unrounded_loss(rows, end - begin),
+  )
+}
+
+spec fn rounds_up_to(exact: Fraction, lost: Celsius) -> Bool {
+  (lost.units - 1) * exact.per < exact.tenths <= lost.units * exact.per
+}
+
+// At this minute, `lost` is exactly on the straight line between two rows.
+spec fn is_exact(from: Row, to: Row, minute: Int, lost: Fraction) -> Bool {
+  rise = to.celsius_lost.units - from.celsius_lost.units
+  from.minutes <= minute <= to.minutes
+    and lost.per == to.minutes - from.minutes
+    and lost.tenths == from.celsius_lost.units * lost.per + rise * (minute - from.minutes)
 }
 
 // At this time, `lost` is on the straight line between two rows, or under a tenth of a degree

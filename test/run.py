@@ -145,7 +145,7 @@ def check_server(check, **changes):
 
 
 check_bad_config("cooling", [])
-for rows in [[(20, 2), (60, 42)], [(10, 4), (20, 9.1)], [(60, 6), (61, 9)]]:
+for rows in [[(20, 2), (60, 42)], [(10, 4), (20, 9.1)], [(60, 6), (61, 9)], [(20, 2), (10, 3)]]:
     check_bad_config("cooling", [{"minutes": m, "celsius_lost": c} for m, c in [(0, 0)] + rows])
 for bad in [1999, 100_001, 4000.5, "4000", None]:
     check_bad_config("tip_at_kg", bad)
