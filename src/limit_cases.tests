@@ -148,11 +148,23 @@ test "the queue is planned at the limit" {
   expect planned_reply(loads, each("6", "100")) == planned_reply(loads, none)
 }
 
-test "with nothing on the road, the limit is given even if it costs a load" {
+test "with nothing on the road, a limit doesn't use up the mix for a load that's lost anyway" {
+  reply = planned_reply([waiting("A", 132)], "5")
+  expect figures(reply) == "no_load_coming 1.00 1500 10000"
+  expect loads_in(reply) == "A:cools_in_queue"
+  expect message(reply)
+    == "No usable load is on its way. Even at the slowest speed, 1.00 m/min, the hopper will be "
+      + "empty in 1500 s. The limit set the speed, and going right up to it wouldn't make the mix "
+      + "last longer. Without it, the advice would be 6.00 m/min. "
+      + "At this speed, 1 load will cool in the queue."
+}
+
+test "with nothing on the road, the speed is just enough for the loads that the limit can save" {
   reply = planned_reply("A B C D E".words().map(id => waiting(id, 150)), "5")
-  expect figures(reply) == "no_load_coming 5.00 2700 90000"
+  expect figures(reply) == "no_load_coming 4.86 2777 90000"
   expect loads_in(reply)
-    == "(A, 180, 147.6) (B, 780, 140.5) (C, 1380, 135.5) (D, 1980, 130.5) E:cools_in_queue"
+    == "(A, 186, 147.5) (B, 803, 140.3) (C, 1420, 135.1) (D, 2038, 130.0) E:cools_in_queue"
+  expect message(reply).contains("The limit set the speed")
 }
 
 // A gets no turn below 1.50 m/min, and the hopper alone then has to last until B comes.
@@ -163,11 +175,12 @@ fn reply_with_cooling_load(due_in: Duration, limit: Str) -> Text {
 test "the crew is warned if a load that cools at the limit leaves them short" {
   (due_in, limit, expected) = each(
     (2400s, "1.5", "keeps_reserve 1.50 5000 30000"),
-    (2400s, "1.49", "runs_dry 1.49 1006 10000"),
+    (2400s, "1.49", "runs_dry 1.00 1500 10000"),
+    (2400s, "1.2", "runs_dry 1.00 1500 10000"),
     (2400s, "0.5", "runs_dry 1.00 1500 10000"),
     (2880s, "1.6", "below_reserve 1.50 5000 30000"),
-    (2880s, "1.2", "runs_dry 1.20 1250 10000"),
-    (1300s, "1.15", "below_reserve 1.15 3913 10000"),
+    (2880s, "1.2", "runs_dry 1.00 1500 10000"),
+    (1300s, "1.15", "below_reserve 1.00 4500 10000"),
   )
   expect figures(reply_with_cooling_load(due_in, limit)) == expected
 }
@@ -189,7 +202,8 @@ test "the message says what the limit costs, and doesn't warn against a slower s
       + "little mix. Without it, the advice would be 4.20 m/min. Tip B next, in 1000 s. "
       + "At this speed, 1 load will cool in the queue."
   expect message(reply_with_cooling_load(1300s, "1.1"))
-    == "At 1.10 m/min, the hopper will be below its reserve. The limit set the speed. Without it, "
+    == "Even at the slowest speed, 1.00 m/min, the hopper will be below its reserve. The limit set "
+      + "the speed, and going right up to it would leave too little mix. Without it, "
       + "the advice would be 3.23 m/min. Tip B next, in 1300 s. "
       + "At this speed, 1 load will cool in the queue."
 }
