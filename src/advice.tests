@@ -56,16 +56,8 @@ test "loads of the same weight each keep their own arrival time" {
   expect advice_for(each([early, late], [late, early])).pace.speed == 1.75
 }
 
-// The claims are about the mix on site. This follows the queue, and watches the hopper itself.
-test "a crew that tips by the queue doesn't run dry unwarned" (
-  trucks: [(u8, u8, u8)],
-  hopper_tonnes: u8,
-  tip_at_tonnes: u8,
-  limit_cm: u8?,
-) {
-  tip_at_kg = 2000 + 1000 * Int(tip_at_tonnes % 8)
-  limit = limit_cm.map(cm => Speed(MetresPerMinute.units(50 + 2 * Int(cm))))
-  reading = Reading { at: noon, kg: 1000 * Int(hopper_tonnes % 32), limit }
+// Up to 12 loads, of which a third or so are waiting, and many are close to the minimum.
+fn drawn_convoy(trucks: [(u8, u8, u8)]) -> Convoy {
   var convoy = Convoy()
   for n, (due, spare, weight) in trucks.first_items(12) {
     due_in = if due % 3 == 0 { 0s } else { 10s * due }
@@ -76,6 +68,20 @@ test "a crew that tips by the queue doesn't run dry unwarned" (
     )
   }
 
+  convoy
+}
+
+// The claims are about the mix on site. This follows the queue, and watches the hopper itself.
+test "a crew that tips by the queue doesn't run dry unwarned" (
+  trucks: [(u8, u8, u8)],
+  hopper_tonnes: u8,
+  tip_at_tonnes: u8,
+  limit_cm: u8?,
+) {
+  tip_at_kg = 2000 + 1000 * Int(tip_at_tonnes % 8)
+  limit = limit_cm.map(cm => Speed(MetresPerMinute.units(50 + 2 * Int(cm))))
+  reading = Reading { at: noon, kg: 1000 * Int(hopper_tonnes % 32), limit }
+  convoy = drawn_convoy(trucks)
   advice = advise(Config { ..job(), tip_at_kg }, convoy, reading, noon)
   queue = advice.queue else panic("the queue is planned")
   if advice.pace.outlook is :runs_dry | :no_load_coming { return }
@@ -96,4 +102,18 @@ test "a crew that tips by the queue doesn't run dry unwarned" (
     second += 1
     expect level > floor
   }
+}
+
+test "a limit gives the advice of a job whose range ends there" (
+  trucks: [(u8, u8, u8)],
+  hopper_tonnes: u8,
+  limit_cm: u8,
+) {
+  config = Config { ..job(), tip_at_kg: each(none, 4000) }
+  limit = Speed(MetresPerMinute.units(100 + 3 * Int(limit_cm)))
+  reading = Reading { at: noon, kg: 1000 * Int(hopper_tonnes % 32) }
+  convoy = drawn_convoy(trucks)
+  limited = advise(config, convoy, Reading { ..reading, limit }, noon)
+  narrowed = advise(Config { ..config, max_m_per_min: limit }, convoy, reading, noon)
+  expect limited == Advice { ..narrowed, unlimited: advise(config, convoy, reading, noon).pace }
 }

@@ -245,17 +245,12 @@ fn Model.advise(self, reading: Reading, now: Moment) -> Summary {
     trials.push(@trial(loads, reading.kg, laid_kg, cm_per_min, now))
   }
 
-  var given = best_of(trials)
-  if reading.limit is some(limit) and given.cm_per_min > limit.cm_per_min {
-    allowed = trials.filter(trial => trial.advice.cm_per_min <= max(limit.cm_per_min, 100))
-    at_limit = allowed[allowed.size - 1].advice
-    best = best_of(allowed)
-    given = if best.status == at_limit.status { at_limit } else { best }
-  }
-
+  top = if reading.limit is some(limit) { max(limit.cm_per_min, 100) } else { @top_cm_per_min }
+  given = best_of(trials.filter(trial => trial.advice.cm_per_min <= top))
+  mentions_limit = best_of(trials).cm_per_min > top
   is_delayed = now - reading.at >= 1s
   soonest_tip_s = if is_delayed { @early_tip(given, loads, reading.kg - laid_kg) } else { none }
-  Summary { ..given, excluded: (faults + given.excluded).sorted(), soonest_tip_s }
+  Summary { ..given, excluded: (faults + given.excluded).sorted(), soonest_tip_s, mentions_limit }
 }
 
 // The first second before the first turn at which a counted truck may have to tip.

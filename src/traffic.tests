@@ -85,7 +85,9 @@ pub data Summary {
   counted: List<Text>,
   excluded: List<(Text, Text)>,
   queue: List<Tip>?,
-  soonest_tip_s: Int? = none,  // what the message gives, if anything
+  // The rest are what the message says.
+  soonest_tip_s: Int? = none,
+  mentions_limit: Bool = false,
 }
 
 pub data Tip { load: Text, second: Int, tenths: Int }  // tenths of a degree
@@ -116,6 +118,7 @@ pub fn deliver(
         tenths: tip.at("celsius").decimal(0, 4000, 1),
       }),
       soonest_tip_s: soonest_tip_in(reply.at("message").text()),
+      mentions_limit: reply.at("message").text().contains("limit"),
     })
   }
 }
