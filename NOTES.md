@@ -1,8 +1,7 @@
 # Notes
 
 ## Open questions about the spec
-- **What should the advice be when the limit itself leaves the paver short?** With `tip_at_kg`, going slower can let a load cool in the queue, so the limit can lose the reserve, or run dry, where the advice without it wouldn't. The ticket says to give the limit, and that being held back isn't a warning. For now, rules 1 and 2 come first: the `status` is true of the speed that's given, and a slower speed is given if it has a better `status` than the limit.
-- **Should `runs_dry` come with the slowest speed under a limit too?** If only speeds above the limit avoid it, the advice is the limit, as the ticket says, though the slowest speed may put off the stop.
+None.
 
 ## Rules that must always hold
 1. The advised speed is in the crew's range, and is the fastest that keeps the reserve in the hopper until each usable load arrives, if any that the paver's limit allows does. It has no help from a load that cools in the queue.
@@ -15,9 +14,10 @@
 8. A load is mix on site only if its newest report says that it's waiting.
 9. With `tip_at_kg`, every counted load has one turn, no sooner than it arrives, and is still hot enough then.
 10. The advised speed is never above the newest reading's limit, unless it's the slowest in the range.
-11. Where the advice is at or under the limit, the reply is exactly that of a paver that sends no limit.
+11. Where the advice without a limit would be at or under it, the reply is exactly that of a paver that sends no limit.
 12. After a delayed reading, the crew is told the soonest that a truck may have to tip.
 13. Starting the cooling table again at a new report hides at most 1 degree of the loss that the earlier report foresaw.
+14. A limit gives the best advice among the speeds that it allows.
 
 ## Other rules
 - Rounding errs toward safety: speeds go down to 0.01 m/min, arrivals up to a whole second, and heat loss up to 0.1 degree.
@@ -37,7 +37,7 @@
 - A load is hot enough while the cooling table, counted from its report, reaches that far and leaves it at `min_celsius` or more. One whose report is dated ahead loses no heat until that time.
 - A plan is judged by the mix on site just before each usable load arrives, even one that gets no turn. That's the reading and the trucks that are there and get a turn, less the allowance for the reading's age and all that the speed has laid. So the hopper itself can be under the reserve for the part of a second before a turn.
 - `limit_m_per_min` is a number from 0.01 to 100 with up to two decimal places, and any other value, even `null`, is refused as `malformed`. A limit under `min_m_per_min` acts as `min_m_per_min`.
-- Where the advice would be faster than the limit, it's the limit, and the `status`, figures and lists are that speed's. But if a slower speed keeps the reserve where the limit doesn't, or doesn't run dry where the limit does, the advice is chosen as if the range ended at the limit. Either way, `message` says that the limit set the speed, and what the speed would be without it.
+- For every `status`, the advice is chosen as if the range ended at the limit. `message` mentions the limit just when the advice without it would be faster than the limit allows, and gives that speed.
 - The limit belongs to the reading. The newest reading's applies, also in the reply to an older report, and a newer report without one lifts it.
 - The advice doesn't look past the last usable load. It can be top speed and `keeps_reserve` when only `empty_in_s` shows that the mix ends soon after.
 - Advice always comes from the newest hopper reading, less what `max_m_per_min` would have laid since, whatever the limit. If that reading is stale, the reply is `stale_reading`, though the tipped loads are still noted.

@@ -7,7 +7,7 @@ import ./hopper { Reading }
 import ./line { Line, is_celsius_at }
 import ./load { LoadId, Report }
 import ./pace { Arrival, OnSiteKg, Pace, Supply, parts_per_kg }
-import ./planning { Site, Tip }
+import ./planning { Choice, Site, Tip }
 import ./screening { Exclusion, is_first_reason, is_usable }
 import ./turns { Turn, has_turn }
 
@@ -98,8 +98,8 @@ fn plan_queue(
     allowance_kg: reading.kg_laid_since(config, now),
   }
 
-  unlimited = planning.choose(config, site)
-  chosen = planning.hold_down(config, site, unlimited, reading.fastest_allowed(config))
+  Choice { pace: chosen, unlimited } =
+    planning.choose(config, site, reading.fastest_allowed(config))
   queue = planning.queue_at(config, site, chosen.speed, now)
   counted = usable.filter(report => is_in(queue, report))
   cooled = usable
@@ -318,7 +318,7 @@ spec fn usable_loads(config: Config, convoy: Convoy, now: Moment) -> [Report] {
   convoy.reports.values().filter(report => is_usable(config, report, now))
 }
 
-// The pace is the best of all the speeds' plans, held down to the limit, and the queue is its plan.
+// The pace is the best of the allowed speeds' plans, and the queue is its plan.
 spec fn is_planned(
   given: Advice,
   config: Config,
@@ -330,14 +330,8 @@ spec fn is_planned(
     and gives_each_a_turn(queue, given.counted, config, now)
     and any site: Site {
       is_site_of(site, config, usable, reading, now)
-        and planning.is_right(given.unlimited, config, site)
-        and planning.is_held_down(
-          given.pace,
-          config,
-          site,
-          given.unlimited,
-          reading.fastest_allowed(config),
-        )
+        and planning.is_best_up_to(given.pace, config, site, reading.fastest_allowed(config))
+        and planning.is_best_up_to(given.unlimited, config, site, config.max_m_per_min)
         and planning.is_queue_at(queue, config, site, given.pace.speed, now)
     }
 }

@@ -46,100 +46,65 @@ pub fn queue_at(config: Config, site: Site, speed: Speed, now: Moment) -> List<T
   })
 }
 
-pub fn choose(config: Config, site: Site) -> Pace {
-  claim is_right(result, config, site)
+// The best pace that the limit allows, and what it would be with no limit.
+pub data Choice { pace: Pace, unlimited: Pace }
 
-  if site.line.by_arrival.all(truck => truck.report.waiting) {
-    return Pace { outlook: :no_load_coming, speed: slowest_tipping_most(config, site) }
-  }
+// The speeds on each side of the limit are searched once, so a limit takes no more plans.
+pub fn choose(config: Config, site: Site, limit: Speed) -> Choice {
+  proved require is_in_range(config, limit)
+  claim is_best_up_to(result.pace, config, site, limit)
+  claim is_best_up_to(result.unlimited, config, site, config.max_m_per_min)
+  claim if result.unlimited.speed <= limit { result.pace == result.unlimited }
 
-  choose_up_to(config, site, config.max_m_per_min)
+  allowed = best_between(config, site, config.min_m_per_min, limit)
+  faster = best_between(config, site, limit, config.max_m_per_min)
+  unlimited = if faster.beats(allowed) { faster } else { allowed }
+  Choice { pace: allowed.pace, unlimited: unlimited.pace }
 }
 
-// A pace that's over the limit gives way to the limit. But a load may cool in the queue at that
-// speed, so it's judged by its own plan, and a slower speed wins if it has a better outlook.
-pub fn hold_down(config: Config, site: Site, unlimited: Pace, limit: Speed) -> Pace {
-  proved require is_right(unlimited, config, site) and is_in_range(config, limit)
-  claim is_held_down(result, config, site, unlimited, limit)
-  claim is_met(result, config, site)
+// What one speed's plan comes to. `merit` decides between speeds with the same outlook.
+data Trial { pace: Pace, merit: Int }
 
-  if unlimited.speed <= limit { return unlimited }
-
-  match unlimited.outlook {
-    :no_load_coming => Pace { outlook: :no_load_coming, speed: limit }
-
-    // Every speed below the unlimited one was found to empty the hopper.
-    :below_reserve | :runs_dry => {
-      spec best = Pace { outlook: :runs_dry, speed: config.min_m_per_min }
-      prove is_best_up_to(best, config, site, limit)
-      Pace { outlook: :runs_dry, speed: limit }
-    }
-    :keeps_reserve => {
-      best = choose_up_to(config, site, limit)
-      is_limit_as_good = best.outlook is :runs_dry
-        or (best.outlook is :below_reserve and lowest_level(config, site, limit) > 0)
-      if is_limit_as_good { Pace { ..best, speed: limit } } else { best }
-    }
-  }
+fn Trial.beats(self, other: Trial) -> Bool {
+  (standing(@pace.outlook), @merit) > (standing(other.pace.outlook), other.merit)
 }
 
-// The best pace that's no faster than `top`, while a load is on its way.
-fn choose_up_to(config: Config, site: Site, top: Speed) -> Pace {
-  proved require is_in_range(config, top)
-  claim is_best_up_to(result, config, site, top)
-
-  var fallback = Pace { outlook: :runs_dry, speed: config.min_m_per_min }
-  for units in reverse config.min_m_per_min.units..top.units + 1 {
-    // No speed so far keeps the reserve, and those below the fallback empty the hopper.
-    invariant every tried: Speed {
-      if units <= tried.units and tried <= top {
-        not keeps_reserve(config, site, tried)
-          and if fallback.outlook is :runs_dry or tried < fallback.speed {
-            empties(config, site, tried)
-          }
-      }
-    }
-
-    // Once a speed is found that doesn't empty the hopper, the fallback is such a speed.
-    invariant if fallback.outlook is :runs_dry {
-      fallback.speed == config.min_m_per_min
-    } else {
-      fallback.outlook is :below_reserve
-        and fallback.speed.units >= units
-        and not empties(config, site, fallback.speed)
-    }
-
-    speed = MetresPerMinute.units(units)
-    lowest = lowest_level(config, site, speed)
-    if lowest >= config.reserve_kg * parts_per_kg { return Pace { outlook: :keeps_reserve, speed } }
-    if lowest > 0 { fallback = Pace { outlook: :below_reserve, speed } }
-  }
-
-  fallback
+// If no load is on its way, every speed has that outlook.
+table standing(outlook: Outlook) -> Int {
+  :keeps_reserve               => 2
+  :below_reserve               => 1
+  :runs_dry or :no_load_coming => 0
 }
 
-fn slowest_tipping_most(config: Config, site: Site) -> Speed {
-  proved require not is_load_coming(site)
-  claim is_in_range(config, result) and is_slowest_tipping_most(result, config, site)
+// The slowest of the speeds that no other beats.
+fn best_between(config: Config, site: Site, low: Speed, high: Speed) -> Trial {
+  proved require low <= high
 
-  var best = config.min_m_per_min, most_kg = 0
-  for units in config.min_m_per_min.units..config.max_m_per_min.units + 1 {
-    invariant is_in_range(config, best) and best.units <= units
-    invariant most_kg == tipped_kg(config, site, best)
-      or (units == config.min_m_per_min.units and most_kg == 0)
-    invariant every tried: Speed {
-      if config.min_m_per_min <= tried and tried.units < units {
-        tipped_kg(config, site, tried) <= most_kg
-          and (tried >= best or tipped_kg(config, site, tried) < most_kg)
-      }
-    }
+  var best = trial_at(config, site, high)
+  for units in reverse low.units..high.units {
+    if best.pace.outlook is :keeps_reserve { break }
 
-    speed = MetresPerMinute.units(units)
-    kg = waiting_kg(site.line, with_turns(config, site, speed))
-    if kg > most_kg { (best, most_kg) = (speed, kg) }
+    slower = trial_at(config, site, MetresPerMinute.units(units))
+    if not best.beats(slower) { best = slower }
   }
 
   best
+}
+
+fn trial_at(config: Config, site: Site, speed: Speed) -> Trial {
+  if site.line.by_arrival.all(truck => truck.report.waiting) {
+    kg = waiting_kg(site.line, with_turns(config, site, speed))
+    return Trial { pace: Pace { outlook: :no_load_coming, speed }, merit: kg }
+  }
+
+  lowest = lowest_level(config, site, speed)
+  if lowest >= config.reserve_kg * parts_per_kg {
+    Trial { pace: Pace { outlook: :keeps_reserve, speed }, merit: speed.units }
+  } else if lowest > 0 {
+    Trial { pace: Pace { outlook: :below_reserve, speed }, merit: 0 }
+  } else {
+    Trial { pace: Pace { outlook: :runs_dry, speed }, merit: 0 }
+  }
 }
 
 // The least mix on site just before any load arrives, in parts.
@@ -222,58 +187,28 @@ proof fn delivered_before(site: Site, planned: [Turn], at: Int) {
 
 // The rest of this file defines the claims' terms.
 
-pub spec fn is_right(pace: Pace, config: Config, site: Site) -> Bool {
-  if is_load_coming(site) {
-    is_best_up_to(pace, config, site, config.max_m_per_min)
-  } else {
-    pace.outlook is :no_load_coming
-      and is_in_range(config, pace.speed)
-      and is_slowest_tipping_most(pace.speed, config, site)
-  }
-}
-
-spec fn is_best_up_to(pace: Pace, config: Config, site: Site, top: Speed) -> Bool {
+// This is the right pace for a range that ends at `top`.
+pub spec fn is_best_up_to(pace: Pace, config: Config, site: Site, top: Speed) -> Bool {
   speed = pace.speed
-  config.min_m_per_min <= speed <= top and match pace.outlook {
-    :keeps_reserve => keeps_reserve(config, site, speed) and every faster: Speed {
-      if speed < faster <= top { not keeps_reserve(config, site, faster) }
+  config.min_m_per_min <= speed <= top
+    and (pace.outlook is :no_load_coming) == not is_load_coming(site)
+    and is_met(pace, config, site)
+    and every other: Speed {
+      if config.min_m_per_min <= other <= top { is_preferred(pace, other, config, site) }
     }
-    :below_reserve => not empties(config, site, speed) and every other: Speed {
-      if config.min_m_per_min <= other <= top {
-        not keeps_reserve(config, site, other) and (other >= speed or empties(config, site, other))
-      }
-    }
-    :runs_dry => speed == config.min_m_per_min and every other: Speed {
-      if config.min_m_per_min <= other <= top { empties(config, site, other) }
-    }
-    :no_load_coming => false
-  }
 }
 
-// A pace that's over the limit becomes the limit, unless a slower speed has a better outlook.
-pub spec fn is_held_down(
-  pace: Pace,
-  config: Config,
-  site: Site,
-  unlimited: Pace,
-  limit: Speed,
-) -> Bool {
-  if unlimited.speed <= limit { return pace == unlimited }
-  if not is_load_coming(site) {
-    return pace.outlook is :no_load_coming and pace.speed == limit
+// The other speed is no better than this pace, and if it's slower, it's worse.
+spec fn is_preferred(pace: Pace, other: Speed, config: Config, site: Site) -> Bool {
+  speed = pace.speed
+  match pace.outlook {
+    :keeps_reserve => other <= speed or not keeps_reserve(config, site, other)
+    :below_reserve =>
+      not keeps_reserve(config, site, other) and (other >= speed or empties(config, site, other))
+    :runs_dry => empties(config, site, other) and other >= speed
+    :no_load_coming => tipped_kg(config, site, other) < tipped_kg(config, site, speed)
+      or (tipped_kg(config, site, other) == tipped_kg(config, site, speed) and other >= speed)
   }
-
-  any best: Pace {
-    is_best_up_to(best, config, site, limit)
-      and pace.outlook == best.outlook
-      and pace.speed
-        == if outlook_at(config, site, limit) == best.outlook { limit } else { best.speed }
-  }
-}
-
-spec fn outlook_at(config: Config, site: Site, speed: Speed) -> Outlook {
-  if keeps_reserve(config, site, speed) { return :keeps_reserve }
-  if empties(config, site, speed) { :runs_dry } else { :below_reserve }
 }
 
 // This speed's own plan is enough for what the outlook promises, however the speed was chosen.
@@ -306,16 +241,6 @@ pub spec fn is_queue_at(
 
 spec fn is_load_coming(site: Site) -> Bool {
   any truck in site.line.by_arrival { not truck.report.waiting }
-}
-
-spec fn is_slowest_tipping_most(speed: Speed, config: Config, site: Site) -> Bool {
-  most = tipped_kg(config, site, speed)
-  every other: Speed {
-    if is_in_range(config, other) {
-      tipped_kg(config, site, other) < most
-        or (tipped_kg(config, site, other) == most and other >= speed)
-    }
-  }
 }
 
 spec fn tipped_kg(config: Config, site: Site, speed: Speed) -> Int {

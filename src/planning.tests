@@ -7,7 +7,7 @@ fn chosen(
   allowance_kg: Size = 0,
 ) -> (pace.Outlook, Speed) {
   site = Site { line: Line.of(job(), loads, noon), hopper_kg, tip_at_kg: 4000, allowance_kg }
-  pace = choose(job(), site)
+  pace = choose(job(), site, job().max_m_per_min).pace
   (pace.outlook, pace.speed)
 }
 

@@ -139,7 +139,7 @@ fn pace_message(config: Config, given: Advice) -> Text {
   below_reserve = "{at_speed}, the hopper will be below its reserve."
   match given.pace.outlook {
     :keeps_reserve => "Pave at {speed}."
-    :below_reserve if is_slowest or given.is_held_down() => below_reserve
+    :below_reserve if is_slowest => below_reserve
     :below_reserve => "{below_reserve} Going slower would empty it."
     :runs_dry => "{runs_dry}, waiting for a load."
     :no_load_coming => "No usable load is on its way. {runs_dry}."
@@ -150,11 +150,10 @@ fn pace_message(config: Config, given: Advice) -> Text {
 fn limit_message(config: Config, reading: Reading, given: Advice) -> Text {
   if not given.is_held_down() { return "" }
 
-  is_under_limit = given.pace.speed < reading.fastest_allowed(config)
-  caution = if is_under_limit {
-    ", and going right up to it would leave too little mix"
-  } else {
-    ""
+  caution = match given.pace.outlook {
+    _ if given.pace.speed == reading.fastest_allowed(config) => ""
+    :keeps_reserve | :below_reserve => ", and going right up to it would leave too little mix"
+    :runs_dry | :no_load_coming => ", and going right up to it wouldn't make the mix last longer"
   }
 
   " The limit set the speed{caution}. Without it, the advice would be {given.unlimited.speed} m/min."

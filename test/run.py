@@ -124,7 +124,12 @@ def check_largest_queue():
 def check_largest_queue_with_limit():
     for number in range(MAX_LOADS):
         assert report_load(number, 0, celsius=130, waiting=True)["status"] == "recorded"
-    assert planned_advice("no_load_coming", limit_m_per_min=50)["m_per_min"] == 50
+
+    # At the limit, a truck tips every 6 s, which saves 89. The slowest speed that saves as many
+    # depends on how long the reports took to send, and has the last tip just in time.
+    advice = planned_advice("no_load_coming", limit_m_per_min=50)
+    assert 49.9 < advice["m_per_min"] < 50 and len(advice["queue"]) == 89, advice["m_per_min"]
+    assert advice["queue"][-1]["tip_in_s"] > 534 and "limit" in advice["message"], advice["message"]
 
     # Most speeds run dry before this load comes, so they're all planned before the limit is.
     assert report_load(0, 570)["status"] == "recorded"
