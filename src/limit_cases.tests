@@ -185,6 +185,17 @@ test "the crew is warned if a load that cools at the limit leaves them short" {
   expect figures(reply_with_cooling_load(due_in, limit)) == expected
 }
 
+test "runs_dry comes with the longest-lasting speed that the limit allows" {
+  expect reply_with_cooling_load(3100s, each("1.5", "2"))
+    == planned_reply([waiting("A", 138), due("B", 160, 3100s)], none)
+
+  reply = reply_with_cooling_load(3100s, "1.2")
+  expect figures(reply) == "runs_dry 1.00 1500 10000"
+  expect loads_in(reply) == "(B, 3100, 131.1) A:cools_in_queue"
+  expect message(reply).contains("The limit set the speed")
+  expect message(reply).contains("Without it, the advice would be 1.50 m/min.")
+}
+
 test "a slower speed is advised if it has a better status than the limit" {
   (due_in, limit, expected) = each(
     (1000s, "1.2", "keeps_reserve 1.20 3750 10000"),

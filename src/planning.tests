@@ -15,7 +15,7 @@ fn chosen(
 test "a speed can work where a slower one fails" {
   expect chosen([waiting("A", 138), due("B", 160, 2400s)]) == (:keeps_reserve, 1.75)
   expect chosen([waiting("A", 138), due("B", 160, 2880s)]) == (:below_reserve, 1.5)
-  expect chosen([waiting("A", 138), due("B", 160, 3000s)]) == (:runs_dry, 1)
+  expect chosen([waiting("A", 138), due("B", 160, 3000s)]) == (:runs_dry, 1.5)
 }
 
 // The slowest speed lays 4 tonnes in ten minutes.

@@ -102,10 +102,21 @@ test "the advice can be faster than a speed that would run dry" {
   (due_in, expected, loads) = each(
     (2400s, "keeps_reserve 1.75 4285 30000", "(A, 515, 131.1) (B, 2400, 137.0)"),
     (2880s, "below_reserve 1.50 5000 30000", "(A, 600, 130.0) (B, 2880, 133.0)"),
-    (3000s, "runs_dry 1.00 1500 10000", "(B, 3000, 132.0) A:cools_in_queue"),
+    (3000s, "runs_dry 1.50 3000 30000", "(A, 600, 130.0) (B, 3000, 132.0)"),
+    (3100s, "runs_dry 1.50 3000 30000", "(A, 600, 130.0) (B, 3100, 131.1)"),
   )
   reply = reply_to([waiting("A", 138), due("B", 160, due_in)])
   expect figures(reply) == expected and loads_in(reply) == loads
+}
+
+test "if every speed is empty as soon as any other, the advice is the slowest" {
+  expect figures(reply_to([due("B", 160, 600s)], [hopper(0)])) == "runs_dry 1.00 0 0"
+
+  // A tips from 1.50 m/min, but only makes up for the faster speed.
+  small = Report { ..waiting("A", 138), kg: each(5000, 5009) }
+  expect figures(reply_to([small, due("B", 160, 3100s)])) == "runs_dry 1.00 1500 10000"
+  expect figures(reply_to([Report { ..small, kg: 5010 }, due("B", 160, 3100s)]))
+    == "runs_dry 1.50 1501 15010"
 }
 
 test "a load from the road goes ahead of a hotter one, if it lasts until there's room" {
@@ -162,6 +173,9 @@ test "a warning calls a speed the slowest only if it is" {
   expect message_for([waiting("A", 138), due("B", 160, 2880s)])
     == "At 1.50 m/min, the hopper will be below its reserve. Going slower would empty it. "
       + "Tip A next, in 600 s."
+  expect message_for([waiting("A", 138), due("B", 160, 3100s)])
+    == "At 1.50 m/min, the hopper will be empty in 3000 s, waiting for a load. "
+      + "Going slower would empty it sooner. Tip A next, in 600 s."
   expect message_for(all_waiting("A B C D E", 150))
     == "No usable load is on its way. At 6.33 m/min, the hopper will be empty in 2606 s. "
       + "Tip A next, in 143 s."
