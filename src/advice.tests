@@ -117,3 +117,26 @@ test "a limit gives the advice of a job whose range ends there" (
   narrowed = advise(Config { ..config, max_m_per_min: limit }, convoy, reading, noon)
   expect limited == Advice { ..narrowed, unlimited: advise(config, convoy, reading, noon).pace }
 }
+
+test "with runs_dry, no allowed speed makes the mix last longer, and no slower one as long" (
+  trucks: [(u8, u8, u8)],
+  hopper_tonnes: u8,
+  limit_cm: u8,
+) {
+  // A load that's an hour away makes most of these run dry.
+  var convoy = drawn_convoy(trucks.first_items(3))
+  _ = convoy.record_load(samples.due("far", 170, 60m), noon)
+
+  config = Config { ..job(), min_m_per_min: 3, tip_at_kg: each(none, 4000) }
+  top_cm = 300 + 2 * Int(limit_cm)
+  reading = Reading { at: noon, kg: 1000 * Int(hopper_tonnes % 32) }
+  given = advise(config, convoy, Reading { ..reading, limit: MetresPerMinute.units(top_cm) }, noon)
+  if given.pace.outlook is not :runs_dry { return }
+
+  for cm in 300..=top_cm {
+    speed = MetresPerMinute.units(cm)
+    only = Config { ..config, min_m_per_min: speed, max_m_per_min: speed }
+    seconds = advise(only, convoy, reading, noon).empty_in_s
+    expect seconds < given.empty_in_s or (seconds == given.empty_in_s and speed >= given.pace.speed)
+  }
+}

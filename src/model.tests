@@ -266,9 +266,10 @@ fn Model.early_tip(self, given: Summary, loads: [Usable], hopper_kg: Int) -> Int
 }
 
 fn best_of(trials: [Trial]) -> Summary {
+  dry = trials.filter(trial => trial.advice.status == "runs_dry")
   best = trials.last_where(trial => trial.advice.status == "keeps_reserve")
     else trials.first_where(trial => trial.advice.status == "below_reserve")
-    else trials.first_where(trial => trial.advice.status == "runs_dry")
+    else dry.min_by(trial => (-trial.advice.empty_in_s, trial.advice.cm_per_min))
     else trials.min_by(trial => (-trial.counted_kg, trial.advice.cm_per_min))
     else panic("the range has a speed")
   best.advice
