@@ -18,6 +18,7 @@ None.
 12. After a delayed reading, the crew is told the soonest that a truck may have to tip.
 13. Starting the cooling table again at a new report hides at most 1 degree of the loss that the earlier report foresaw.
 14. A limit gives the best advice among the speeds that it allows.
+15. With `runs_dry`, no allowed speed makes the mix last longer.
 
 ## Other rules
 - Rounding errs toward safety: speeds go down to 0.01 m/min, arrivals up to a whole second, and heat loss up to 0.1 degree.

@@ -62,7 +62,9 @@ pub fn choose(config: Config, site: Site, limit: Speed) -> Choice {
   Choice { pace: allowed.pace, unlimited: unlimited.pace }
 }
 
-// What one speed's plan comes to. `merit` decides between speeds with the same outlook.
+// What one speed's plan comes to. `merit` decides between speeds with the same outlook. It's the
+// speed if the reserve is kept, the seconds of mix if it runs dry, and the kilograms that are
+// tipped if no load is coming.
 data Trial { pace: Pace, merit: Int }
 
 fn Trial.beats(self, other: Trial) -> Bool {
@@ -92,54 +94,33 @@ fn best_between(config: Config, site: Site, low: Speed, high: Speed) -> Trial {
 }
 
 fn trial_at(config: Config, site: Site, speed: Speed) -> Trial {
-  if site.line.by_arrival.all(truck => truck.report.waiting) {
-    kg = waiting_kg(site.line, with_turns(config, site, speed))
-    return Trial { pace: Pace { outlook: :no_load_coming, speed }, merit: kg }
-  }
-
-  lowest = lowest_level(config, site, speed)
-  if lowest >= config.reserve_kg * parts_per_kg {
-    Trial { pace: Pace { outlook: :keeps_reserve, speed }, merit: speed.units }
-  } else if lowest > 0 {
-    Trial { pace: Pace { outlook: :below_reserve, speed }, merit: 0 }
-  } else {
-    Trial { pace: Pace { outlook: :runs_dry, speed }, merit: 0 }
-  }
-}
-
-// The least mix on site just before any load arrives, in parts.
-fn lowest_level(config: Config, site: Site, speed: Speed) -> Int {
-  claim (result >= config.reserve_kg * parts_per_kg) == keeps_reserve(config, site, speed)
-  claim (result <= 0) == empties(config, site, speed)
-
   gets_turn = with_turns(config, site, speed)
+  waiting = waiting_kg(site.line, gets_turn)
+  if site.line.by_arrival.all(truck => truck.report.waiting) {
+    return Trial { pace: Pace { outlook: :no_load_coming, speed }, merit: waiting }
+  }
+
+  // The mix on site is lowest just before a load arrives.
   rate = speed.units * config.kg_per_m.units
-  var kg = max(site.hopper_kg + waiting_kg(site.line, gets_turn) - site.allowance_kg, 0)
-  var lowest = Int.max_value()
-  spec planned = site.turns_at(config, speed)
-  spec trucks = site.line.by_arrival
-  spec start = kg
-  prove start == site.on_site_kg(planned)
-  for at, truck in site.line.by_arrival {
-    invariant kg == start + trucks[..at].sum(done => coming_kg(done, planned))
-    invariant every done in trucks[..at] {
-      done.report.waiting or lowest <= level(config, site, speed, done.ready_s)
-    }
-
-    invariant lowest == Int.max_value() or any done in trucks {
-      not done.report.waiting and lowest >= level(config, site, speed, done.ready_s)
-    }
-
+  var kg = max(site.hopper_kg + waiting - site.allowance_kg, 0), is_short = false
+  for truck in site.line.by_arrival {
     if truck.report.waiting { continue }
 
-    proof delivered_before(site, planned, at)
-
     // Of loads that arrive together, the first sets the level, so they don't cover for each other.
-    lowest = min(lowest, kg * parts_per_kg - rate * truck.ready_s)
+    parts_left = kg * parts_per_kg - rate * truck.ready_s
+    if parts_left <= 0 {
+      return Trial { pace: Pace { outlook: :runs_dry, speed }, merit: kg * parts_per_kg / rate }
+    }
+
+    if parts_left < config.reserve_kg * parts_per_kg { is_short = true }
     if gets_turn[truck.rank] { kg += truck.report.kg }
   }
 
-  lowest
+  if is_short {
+    return Trial { pace: Pace { outlook: :below_reserve, speed }, merit: 0 }
+  }
+
+  Trial { pace: Pace { outlook: :keeps_reserve, speed }, merit: speed.units }
 }
 
 // Whether each truck gets a turn, by its rank.
@@ -205,7 +186,13 @@ spec fn is_preferred(pace: Pace, other: Speed, config: Config, site: Site) -> Bo
     :keeps_reserve => other <= speed or not keeps_reserve(config, site, other)
     :below_reserve =>
       not keeps_reserve(config, site, other) and (other >= speed or empties(config, site, other))
-    :runs_dry => empties(config, site, other) and other >= speed
+    :runs_dry => empties(config, site, other) and every seconds: Int {
+      every rival: Int {
+        if lasts_for(seconds, config, site, speed) and lasts_for(rival, config, site, other) {
+          rival < seconds or (rival == seconds and other >= speed)
+        }
+      }
+    }
     :no_load_coming => tipped_kg(config, site, other) < tipped_kg(config, site, speed)
       or (tipped_kg(config, site, other) == tipped_kg(config, site, speed) and other >= speed)
   }
@@ -260,6 +247,15 @@ spec fn empties(config: Config, site: Site, speed: Speed) -> Bool {
   any truck in site.line.by_arrival {
     not truck.report.waiting and level(config, site, speed, truck.ready_s) <= 0
   }
+}
+
+// The mix runs out at this second or before the next, and no sooner.
+pub spec fn lasts_for(seconds: Int, config: Config, site: Site, speed: Speed) -> Bool {
+  left = level(config, site, speed, seconds)
+  seconds >= 0
+    and left >= 0
+    and (left == 0 or level(config, site, speed, seconds + 1) < 0)
+    and every second in 0..seconds { level(config, site, speed, second) > 0 }
 }
 
 // The parts that are on site at this second, before any load that's due then has arrived.

@@ -141,7 +141,8 @@ fn pace_message(config: Config, given: Advice) -> Text {
     :keeps_reserve => "Pave at {speed}."
     :below_reserve if is_slowest => below_reserve
     :below_reserve => "{below_reserve} Going slower would empty it."
-    :runs_dry => "{runs_dry}, waiting for a load."
+    :runs_dry if is_slowest => "{runs_dry}, waiting for a load."
+    :runs_dry => "{runs_dry}, waiting for a load. Going slower would empty it sooner."
     :no_load_coming => "No usable load is on its way. {runs_dry}."
   }
 }
