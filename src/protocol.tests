@@ -246,3 +246,36 @@ test "a truck that goes on waiting after its load is tipped doesn't count twice"
   expect given.m_per_min == 5.25 and given.on_site_kg == 23_000
   expect given.counted == ["B"] and given.excluded.is_empty()
 }
+
+test "the message names an overdue truck, until it reports that it's waiting" {
+  hopper = hopper_request.replace("10000", "2000")
+  sent = [truck("B", noon + 580s), truck("A", noon - 5s, at: noon - 20s)]
+  given = advice_after(sent + [hopper])
+  expect given.status == :runs_dry and given.m_per_min == 1 and given.empty_in_s == 300
+  expect given.excluded == [Excluded { load: "A", reason: :overdue }]
+  expect given.message
+    == "Even at the slowest speed, 1.00 m/min, the hopper will be empty in 300 s, waiting for a "
+      + "load. Load A is overdue. Ask its truck to report again."
+
+  later = advice_after(sent + [truck("A", noon - 5s, "true"), hopper])
+  expect later.status == :keeps_reserve and later.message == "Pave at 5.17 m/min."
+}
+
+test "of several overdue loads, the message names the last that was due, and then the first id" {
+  late = [truck("A", noon - 60s), truck("D", noon - 5s), truck("C", noon - 5s)]
+  given = advice_after([truck("B", noon + 580s)] + late + [hopper_request])
+  expect given.status == :keeps_reserve
+    and given.excluded.map(entry => entry.load) == ["A", "D", "C"]
+  expect given.excluded.all(entry => entry.reason is :overdue)
+  expect given.message == "Pave at 2.06 m/min. Load C is overdue. Ask its truck to report again."
+
+  in_ascii = [truck("a", noon), truck("Z9", noon), truck("Z10", noon), truck("A", noon - 1ms)]
+  expect advice_after(in_ascii + [hopper_request]).message.contains("Load Z10 is overdue.")
+}
+
+test "a late load that's stale or tipped isn't named as overdue" {
+  stale = truck("A", noon - 5s, at: noon - 121s)
+  hopper = json.encode(Request.hopper(HopperReport { at: noon, kg: 10_000, tipped: ["C"] }))
+  expect advice_after([truck("B", noon + 580s), stale, truck("C", noon - 5s), hopper]).message
+    == "Pave at 2.06 m/min."
+}
