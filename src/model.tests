@@ -250,7 +250,22 @@ fn Model.advise(self, reading: Reading, now: Moment) -> Summary {
   mentions_limit = best_of(trials).cm_per_min > top
   is_delayed = now - reading.at >= 1s
   soonest_tip_s = if is_delayed { @early_tip(given, loads, reading.kg - laid_kg) } else { none }
-  Summary { ..given, excluded: (faults + given.excluded).sorted(), soonest_tip_s, mentions_limit }
+  excluded = (faults + given.excluded).sorted()
+  Summary { ..given, excluded, soonest_tip_s, mentions_limit, named_overdue: @last_overdue(now) }
+}
+
+// The trucks are in ASCII order, so a later one has to have been due later.
+fn Model.last_overdue(self, now: Moment) -> List<Text> {
+  var named = List<Text>(), latest: Moment? = none
+  for truck in Truck.all {
+    heard = @newest(truck) else continue
+    due = heard.at + heard.load.trip.span
+    if fault(heard, now) != "overdue" or (latest is some(best) and due <= best) { continue }
+    named = [truck.name]
+    latest = due
+  }
+
+  named
 }
 
 // The first second before the first turn at which a counted truck may have to tip.

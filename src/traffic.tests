@@ -88,6 +88,7 @@ pub data Summary {
   // The rest are what the message says.
   soonest_tip_s: Int? = none,
   mentions_limit: Bool = false,
+  named_overdue: List<Text> = [],
 }
 
 pub data Tip { load: Text, second: Int, tenths: Int }  // tenths of a degree
@@ -100,6 +101,7 @@ pub fn deliver(
 ) -> Outcome {
   text = protocol.answer(config, edit convoy, datagram.json(), now) else panic("no reply")
   reply = json.parse(text)
+  message = reply.at("message").opt_text() else ""
   match reply.at("type").text() {
     "ack" => :ack(reply.at("status").text())
     "refused" => :refused(reply.at("reason").text())
@@ -117,8 +119,11 @@ pub fn deliver(
         second: tip.at("tip_in_s").int(),
         tenths: tip.at("celsius").decimal(0, 4000, 1),
       }),
-      soonest_tip_s: soonest_tip_in(reply.at("message").text()),
-      mentions_limit: reply.at("message").text().contains("limit"),
+      soonest_tip_s: soonest_tip_in(message),
+      mentions_limit: message.contains("limit"),
+      named_overdue: Truck.all
+        .map(truck => Text(truck.name))
+        .filter(id => message.contains("Load {id} is overdue")),
     })
   }
 }
