@@ -26,6 +26,7 @@ None.
 - A cooling table is judged by its unrounded straight lines, and a stretch that loses exactly 1 degree more than the one from minute 0 is accepted.
 - `waiting` is `true` or `false`, and any other value, even `null`, is refused as `malformed`.
 - An overdue report is recorded like any other, and replaces an older one, even one that said `waiting`.
+- Whenever a load is excluded as `overdue`, `message` names it and asks it to report again. Of several, it names only the one with the latest `arrival`, and a tie goes to the first id in ASCII order.
 - A load with several faults gets the first of `stale`, `future_dated`, `overdue`, `past_cooling_table` and `too_cold`. Only a load with none of those can be `cools_in_queue`.
 - Tipping takes no time and the hopper has no capacity, so a counted truck that is waiting counts as mix in the hopper, reserve included. An empty hopper with a truck waiting can get `keeps_reserve`.
 - Without `tip_at_kg`, time in the queue isn't foreseen. A load on its way is judged by its temperature on arrival, and a waiting one by its temperature now, so it counts in full until the moment that it's too cold.

@@ -22,6 +22,7 @@ pub data Advice {
   excluded: List<Excluded>,
   queue: List<Tip>?,           // none unless the config has `tip_at_kg`
   soonest_tip_s: Int? = none,  // none unless a delayed reading puts it before the first turn
+  overdue: LoadId? = none,     // the overdue load that the crew is told of, if there are any
 }
 
 pub fn Advice.is_held_down(self) -> Bool { @pace.speed < @unlimited.speed }
@@ -39,22 +40,26 @@ pub fn advise(config: Config, convoy: Convoy, reading: Reading, now: Moment) -> 
   // Whatever times a truck gives, its load is on site only if its newest report says so.
   claim result.on_site_kg <= reading.kg + waiting_kg(result.counted)
 
-  var usable = List<Report>(), excluded = List<Excluded>()
+  var usable = List<Report>(), excluded = List<Excluded>(), late = List<Report>()
   for id, report in convoy.reports {
     invariant every done in excluded { not _rest.has(done.load) }
 
     if screening.exclusion(config, report, now) is some(reason) {
       excluded.push(Excluded { load: id, reason })
+      if reason is :overdue { late.push(report) }
     } else {
       usable.push(report)
     }
   }
 
+  // The truck that was due last is the likeliest to have just arrived.
+  overdue = late.min_by(report => (now - report.arrival, report.load[..]))?.load
+
   prove usable == usable_loads(config, convoy, now)
   if config.tip_at_kg is some(tip_at_kg) {
     given = plan_queue(config, tip_at_kg, reading, usable, excluded, now)
     proof cooled_loads_are_named(given, usable, excluded, config, convoy, now)
-    return given
+    return Advice { ..given, overdue }
   }
 
   supply = supply_from(config, reading, usable, now)
@@ -64,7 +69,16 @@ pub fn advise(config: Config, convoy: Convoy, reading: Reading, now: Moment) -> 
   chosen = Pace { ..unlimited, speed: min(unlimited.speed, reading.fastest_allowed(config)) }
   empty_in_s = pace.seconds_until_empty(config, supply, chosen.speed)
   on_site_kg = supply.on_site_kg
-  Advice { pace: chosen, unlimited, empty_in_s, on_site_kg, counted: usable, excluded, queue: none }
+  Advice {
+    pace: chosen,
+    unlimited,
+    empty_in_s,
+    on_site_kg,
+    counted: usable,
+    excluded,
+    queue: none,
+    overdue,
+  }
 }
 
 // Only the loads that get a turn at the advised speed count.

@@ -122,7 +122,8 @@ fn advice_reply(config: Config, reading: Reading, given: Advice, now: Moment) ->
     m_per_min: given.pace.speed,
     message: pace_message(config, given)
       + limit_message(config, reading, given)
-      + queue_message(given),
+      + queue_message(given)
+      + overdue_message(given),
     empty_in_s: given.empty_in_s,
     on_site_kg: given.on_site_kg,
     counted: given.counted.map(report => report.load),
@@ -178,6 +179,11 @@ fn queue_message(given: Advice) -> Text {
   }
 
   message
+}
+
+fn overdue_message(given: Advice) -> Text {
+  id = given.overdue else return ""
+  " Load {id} is overdue. Ask its truck to report again."
 }
 
 data Envelope { kind: Text }
