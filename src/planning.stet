@@ -59,6 +59,8 @@ pub fn choose(config: Config, site: Site, limit: Speed) -> Choice {
   allowed = best_between(config, site, config.min_m_per_min, limit)
   faster = best_between(config, site, limit, config.max_m_per_min)
   unlimited = if faster.beats(allowed) { faster } else { allowed }
+  proof unbeaten_is_best(allowed, config, site, limit)
+  proof unbeaten_is_best(unlimited, config, site, config.max_m_per_min)
   Choice { pace: allowed.pace, unlimited: unlimited.pace }
 }
 
@@ -81,9 +83,13 @@ table standing(outlook: Outlook) -> Int {
 // The slowest of the speeds that no other beats.
 fn best_between(config: Config, site: Site, low: Speed, high: Speed) -> Trial {
   proved require low <= high
+  claim is_best_between(result, config, site, low.units, high.units)
 
   var best = trial_at(config, site, high)
   for units in reverse low.units..high.units {
+    invariant is_best_between(best, config, site, units, high.units)
+
+    // No slower speed could beat it.
     if best.pace.outlook is :keeps_reserve { break }
 
     slower = trial_at(config, site, MetresPerMinute.units(units))
@@ -94,6 +100,10 @@ fn best_between(config: Config, site: Site, low: Speed, high: Speed) -> Trial {
 }
 
 fn trial_at(config: Config, site: Site, speed: Speed) -> Trial {
+  claim result.pace.speed == speed and is_true_trial(result, config, site)
+  claim never panics
+  claim terminates
+
   gets_turn = with_turns(config, site, speed)
   waiting = waiting_kg(site.line, gets_turn)
   if site.line.by_arrival.all(truck => truck.report.waiting) {
@@ -103,17 +113,44 @@ fn trial_at(config: Config, site: Site, speed: Speed) -> Trial {
   // The mix on site is lowest just before a load arrives.
   rate = speed.units * config.kg_per_m.units
   var kg = max(site.hopper_kg + waiting - site.allowance_kg, 0), is_short = false
-  for truck in site.line.by_arrival {
+  spec planned = site.turns_at(config, speed)
+  spec trucks = site.line.by_arrival
+  spec start = kg
+  spec var reached_s = -1
+  prove start == site.on_site_kg(planned)
+  for at, truck in site.line.by_arrival {
+    invariant kg == start + trucks[..at].sum(done => coming_kg(done, planned))
+
+    // There's mix on site at every second until the latest arrival so far.
+    invariant every done in trucks[..at] { done.report.waiting or done.ready_s <= reached_s }
+    invariant reached_s == -1
+      or any done in trucks[..at] { not done.report.waiting and done.ready_s == reached_s }
+    invariant every second in 0..reached_s + 1 { level(config, site, speed, second) > 0 }
+
+    invariant is_short == any done in trucks[..at] {
+      not done.report.waiting
+        and level(config, site, speed, done.ready_s) < config.reserve_kg * parts_per_kg
+    }
+
     if truck.report.waiting { continue }
+
+    proof delivered_before(site, planned, at, truck.ready_s)
+    prove every second in reached_s + 1..truck.ready_s + 1 {
+      site.delivered(planned, second) == kg
+    } by {
+      delivered_before(site, planned, at, second)
+    }
 
     // Of loads that arrive together, the first sets the level, so they don't cover for each other.
     parts_left = kg * parts_per_kg - rate * truck.ready_s
     if parts_left <= 0 {
+      proof runs_out(config, site, speed, kg, reached_s, truck.ready_s)
       return Trial { pace: Pace { outlook: :runs_dry, speed }, merit: kg * parts_per_kg / rate }
     }
 
     if parts_left < config.reserve_kg * parts_per_kg { is_short = true }
     if gets_turn[truck.rank] { kg += truck.report.kg }
+    spec reached_s = Int(truck.ready_s)
   }
 
   if is_short {
@@ -153,17 +190,50 @@ fn waiting_kg(line: Line, gets_turn: [Bool]) -> Int {
 }
 
 // The trucks ahead of this one are those that arrive before it, and perhaps some that come with it.
-proof fn delivered_before(site: Site, planned: [Turn], at: Int) {
-  require 0 <= at < site.line.by_arrival.size
+proof fn delivered_before(site: Site, planned: [Turn], at: Int, second: Int) {
+  require 0 <= at < site.line.by_arrival.size and second <= site.line.by_arrival[at].ready_s
 
   spec trucks = site.line.by_arrival
-  spec second = trucks[at].ready_s
   spec ahead = site.on_site_kg(planned) + trucks[..at].sum(truck => coming_kg(truck, planned))
   claim site.delivered(planned, second) <= ahead
   claim site.delivered(planned, second) == ahead
-    or any truck in trucks[..at] { not truck.report.waiting and truck.ready_s == second }
+    or any truck in trucks[..at] { not truck.report.waiting and truck.ready_s >= second }
 
   prove trucks == trucks[..at] + trucks[at..]
+}
+
+// If no load comes between these seconds, and the mix doesn't bridge them, it's the last there is.
+proof fn runs_out(config: Config, site: Site, speed: Speed, kg: Int, from_s: Int, to_s: Int) {
+  spec planned = site.turns_at(config, speed)
+  spec rate = speed.units * config.kg_per_m.units
+
+  require -1 <= from_s < to_s and kg >= 0 and kg * parts_per_kg <= rate * to_s
+  require every second in 0..from_s + 1 { level(config, site, speed, second) > 0 }
+  require every second in from_s + 1..to_s + 1 { site.delivered(planned, second) == kg }
+
+  claim lasts_for(kg * parts_per_kg / rate, config, site, speed)
+
+  spec seconds = kg * parts_per_kg / rate
+  prove site.delivered(planned, from_s) <= site.delivered(planned, to_s)
+  prove from_s <= seconds <= to_s
+}
+
+// Going by outlook and then by merit picks the speed that the rules ask for.
+proof fn unbeaten_is_best(best: Trial, config: Config, site: Site, top: Speed) {
+  require is_best_between(best, config, site, config.min_m_per_min.units, top.units)
+  claim is_best_up_to(best.pace, config, site, top)
+
+  prove every other: Speed {
+    if config.min_m_per_min <= other <= top { is_preferred(best.pace, other, config, site) }
+  } by {
+    winner_is_preferred(best, trial_at(config, site, other), config, site)
+  }
+}
+
+proof fn winner_is_preferred(best: Trial, rival: Trial, config: Config, site: Site) {
+  require is_true_trial(best, config, site) and is_true_trial(rival, config, site)
+  require not rival.beats(best) and (rival.pace.speed >= best.pace.speed or best.beats(rival))
+  claim is_preferred(best.pace, rival.pace.speed, config, site)
 }
 
 // The rest of this file defines the claims' terms.
@@ -177,6 +247,30 @@ pub spec fn is_best_up_to(pace: Pace, config: Config, site: Site, top: Speed) ->
     and every other: Speed {
       if config.min_m_per_min <= other <= top { is_preferred(pace, other, config, site) }
     }
+}
+
+// No speed whose units are in this range beats the trial, and it beats all that are slower.
+spec fn is_best_between(best: Trial, config: Config, site: Site, low: Int, high: Int) -> Bool {
+  low <= best.pace.speed.units <= high
+    and is_true_trial(best, config, site)
+    and every other: Speed {
+      if low <= other.units <= high {
+        rival = trial_at(config, site, other)
+        not rival.beats(best) and (other >= best.pace.speed or best.beats(rival))
+      }
+    }
+}
+
+spec fn is_true_trial(trial: Trial, config: Config, site: Site) -> Bool {
+  speed = trial.pace.speed
+  (trial.pace.outlook is :no_load_coming) == not is_load_coming(site) and match trial.pace.outlook {
+    :keeps_reserve => keeps_reserve(config, site, speed) and trial.merit == speed.units
+    :below_reserve => not keeps_reserve(config, site, speed)
+      and not empties(config, site, speed)
+      and trial.merit == 0
+    :runs_dry => empties(config, site, speed) and lasts_for(trial.merit, config, site, speed)
+    :no_load_coming => trial.merit == tipped_kg(config, site, speed)
+  }
 }
 
 // The other speed is no better than this pace, and if it's slower, it's worse.
