@@ -22,10 +22,30 @@ pub data Advice {
   excluded: List<Excluded>,
   queue: List<Tip>?,           // none unless the config has `tip_at_kg`
   soonest_tip_s: Int? = none,  // none unless a delayed reading puts it before the first turn
-  overdue: LoadId? = none,     // the overdue load that the crew is told of, if there are any
 }
 
 pub fn Advice.is_held_down(self) -> Bool { @pace.speed < @unlimited.speed }
+
+// The overdue load that was due last, which is the likeliest to have just arrived.
+pub fn Advice.last_overdue(self, convoy: Convoy) -> Report? {
+  claim if result is some(named) {
+    @excluded.has(Excluded { load: named.load, reason: :overdue })
+      and convoy.reports.get(named.load) == named
+  }
+
+  claim every entry in @excluded {
+    if entry.reason is :overdue and convoy.reports.get(entry.load) is some(other) {
+      result is some(named)
+        and (other.arrival < named.arrival
+          or (other.arrival == named.arrival and named.load <= other.load))
+    }
+  }
+
+  @excluded
+    .filter(entry => entry.reason is :overdue)
+    .filter_map(entry => convoy.reports.get(entry.load))
+    .min_by(report => (-report.arrival.micros(), report.load[..]))
+}
 
 pub fn advise(config: Config, convoy: Convoy, reading: Reading, now: Moment) -> Advice {
   require not screening.is_stale(config, reading.at, now)
@@ -40,26 +60,23 @@ pub fn advise(config: Config, convoy: Convoy, reading: Reading, now: Moment) -> 
   // Whatever times a truck gives, its load is on site only if its newest report says so.
   claim result.on_site_kg <= reading.kg + waiting_kg(result.counted)
 
-  var usable = List<Report>(), excluded = List<Excluded>(), late = List<Report>()
+  var usable = List<Report>(), excluded = List<Excluded>()
   for id, report in convoy.reports {
     invariant every done in excluded { not _rest.has(done.load) }
 
     if screening.exclusion(config, report, now) is some(reason) {
       excluded.push(Excluded { load: id, reason })
-      if reason is :overdue { late.push(report) }
     } else {
       usable.push(report)
     }
   }
 
-  // The truck that was due last is the likeliest to have just arrived.
-  overdue = late.min_by(report => (now - report.arrival, report.load[..]))?.load
-
   prove usable == usable_loads(config, convoy, now)
+  prove accounts_for_loads(usable, excluded, config, convoy, now)
   if config.tip_at_kg is some(tip_at_kg) {
     given = plan_queue(config, tip_at_kg, reading, usable, excluded, now)
     proof cooled_loads_are_named(given, usable, excluded, config, convoy, now)
-    return Advice { ..given, overdue }
+    return given
   }
 
   supply = supply_from(config, reading, usable, now)
@@ -69,16 +86,7 @@ pub fn advise(config: Config, convoy: Convoy, reading: Reading, now: Moment) -> 
   chosen = Pace { ..unlimited, speed: min(unlimited.speed, reading.fastest_allowed(config)) }
   empty_in_s = pace.seconds_until_empty(config, supply, chosen.speed)
   on_site_kg = supply.on_site_kg
-  Advice {
-    pace: chosen,
-    unlimited,
-    empty_in_s,
-    on_site_kg,
-    counted: usable,
-    excluded,
-    queue: none,
-    overdue,
-  }
+  Advice { pace: chosen, unlimited, empty_in_s, on_site_kg, counted: usable, excluded, queue: none }
 }
 
 // Only the loads that get a turn at the advised speed count.
@@ -125,6 +133,9 @@ fn plan_queue(
   proof queue_has_counted_loads(queue, config, site, chosen.speed, usable, now)
   proof counted_loads_meet_outlook(chosen, queue, supply, config, site, usable, reading, now)
   empty_in_s = pace.seconds_until_empty(config, supply, chosen.speed)
+  proof counted_loads_last_as_planned(
+    empty_in_s, queue, supply, config, site, chosen.speed, usable, reading, now,
+  )
   on_site_kg = supply.on_site_kg
   soonest_s = soonest_tip(config, tip_at_kg, reading, counted, chosen.speed, now)
   is_early = soonest_s is some(second) and queue.first() is some(next) and second < next.tip_in_s
@@ -347,6 +358,7 @@ spec fn is_planned(
         and planning.is_best_up_to(given.pace, config, site, reading.fastest_allowed(config))
         and planning.is_best_up_to(given.unlimited, config, site, config.max_m_per_min)
         and planning.is_queue_at(queue, config, site, given.pace.speed, now)
+        and planning.lasts_for(given.empty_in_s, config, site, given.pace.speed)
     }
 }
 

@@ -113,6 +113,44 @@ pub proof fn holds_at_every_second(config: Config, supply: Supply, pace: Pace, s
   }
 }
 
+// There's mix at every second before it runs out, and not only as each load arrives.
+pub proof fn has_mix_until_empty(
+  config: Config,
+  supply: Supply,
+  speed: Speed,
+  empty_s: Int,
+  second: Int,
+) {
+  require lasts_for(empty_s, config, supply, speed) and second < empty_s
+  claim level(config, supply, speed, second) > 0
+
+  coming = supply.arrivals.filter(arrival => second <= arrival.due_s < empty_s)
+  if coming.min_by(arrival => arrival.due_s) is some(next) {
+    prove supply.delivered(second) == supply.delivered(next.due_s)
+  } else {
+    prove supply.delivered(second) == supply.delivered(empty_s)
+  }
+}
+
+// With no queue to cool in, going faster never makes the mix last longer.
+pub proof fn faster_never_lasts_longer(
+  config: Config,
+  supply: Supply,
+  speed: Speed,
+  faster: Speed,
+) {
+  require speed <= faster
+
+  spec seconds = seconds_until_empty(config, supply, speed)
+  spec rival = seconds_until_empty(config, supply, faster)
+  claim rival <= seconds
+
+  if seconds < rival { has_mix_until_empty(config, supply, faster, rival, seconds) }
+  if seconds + 1 < rival {
+    has_mix_until_empty(config, supply, faster, rival, seconds + 1)
+  }
+}
+
 // The rest of this file defines the claims' terms.
 
 pub spec fn is_right(pace: Pace, config: Config, supply: Supply) -> Bool {

@@ -110,12 +110,19 @@ fn apply(config: Config, edit convoy: Convoy, request: Request, now: Moment) -> 
       sent = Reading { at: report.at, kg: report.kg, limit: report.limit_m_per_min?.speed }
       convoy.record_hopper(sent, report.tipped, now)
       reading = convoy.fresh_reading(config, now)
-      :advice(advice_reply(config, reading, advice.advise(config, convoy, reading, now), now))
+      given = advice.advise(config, convoy, reading, now)
+      :advice(advice_reply(config, convoy, reading, given, now))
     }
   }
 }
 
-fn advice_reply(config: Config, reading: Reading, given: Advice, now: Moment) -> AdviceReply {
+fn advice_reply(
+  config: Config,
+  convoy: Convoy,
+  reading: Reading,
+  given: Advice,
+  now: Moment,
+) -> AdviceReply {
   AdviceReply {
     at: now,
     status: given.pace.outlook,
@@ -123,7 +130,7 @@ fn advice_reply(config: Config, reading: Reading, given: Advice, now: Moment) ->
     message: pace_message(config, given)
       + limit_message(config, reading, given)
       + queue_message(given)
-      + overdue_message(given),
+      + overdue_message(convoy, given),
     empty_in_s: given.empty_in_s,
     on_site_kg: given.on_site_kg,
     counted: given.counted.map(report => report.load),
@@ -181,9 +188,9 @@ fn queue_message(given: Advice) -> Text {
   message
 }
 
-fn overdue_message(given: Advice) -> Text {
-  id = given.overdue else return ""
-  " Load {id} is overdue. Ask its truck to report again."
+fn overdue_message(convoy: Convoy, given: Advice) -> Text {
+  report = given.last_overdue(convoy) else return ""
+  " Load {report.load} is overdue. Ask its truck to report again."
 }
 
 data Envelope { kind: Text }

@@ -122,6 +122,44 @@ proof fn counted_loads_meet_outlook(
   }
 }
 
+// The crew is told the same time until empty that the speed was chosen by.
+proof fn counted_loads_last_as_planned(
+  seconds: Int,
+  queue: [Tip],
+  supply: Supply,
+  config: Config,
+  site: Site,
+  speed: Speed,
+  usable: [Report],
+  reading: Reading,
+  now: Moment,
+) {
+  require is_site_of(site, config, usable, reading, now)
+    and usable.all_distinct(report => report.load)
+  require planning.is_queue_at(queue, config, site, speed, now)
+  require is_supply_of(
+    supply,
+    config,
+    reading,
+    usable.filter(report => is_queued(report, queue)),
+    now,
+  )
+  require pace.lasts_for(seconds, config, supply, speed)
+  claim planning.lasts_for(seconds, config, site, speed)
+
+  ids_match_turns(queue, config, site, speed, usable, now)
+  spec planned = site.turns_at(config, speed)
+  prove every second: Int { site.delivered(planned, second) == supply.delivered(second) } by {
+    delivers_the_same(queue, planned, supply, config, site, usable, reading, now, second)
+  }
+
+  prove every second in 0..seconds {
+    site.delivered(planned, second) * parts_per_kg > speed.units * config.kg_per_m.units * second
+  } by {
+    pace.has_mix_until_empty(config, supply, speed, seconds, second)
+  }
+}
+
 proof fn delivers_the_same(
   queue: [Tip],
   planned: [Turn],
