@@ -4,7 +4,7 @@ part proofs/advice
 import ./config { Config, Speed, TipAtKg }
 import ./convoy { Convoy, max_loads }
 import ./hopper { Reading }
-import ./line { Line, is_celsius_at }
+import ./line { Line, Second, is_celsius_at }
 import ./load { LoadId, Report }
 import ./pace { Arrival, OnSiteKg, Pace, Supply, parts_per_kg }
 import ./planning { Choice, Site, Tip }
@@ -50,6 +50,7 @@ pub fn Advice.last_overdue(self, convoy: Convoy) -> Report? {
 pub fn advise(config: Config, convoy: Convoy, reading: Reading, now: Moment) -> Advice {
   require not screening.is_stale(config, reading.at, now)
   claim is_right(result, config, convoy, reading, now)
+  claim tells_soonest_tip(result, config, reading, now)
 
   // The crew is never told to go faster than they've said they can, unless nothing slower is in
   // range.
@@ -106,6 +107,7 @@ fn plan_queue(
   claim splits(result, usable, unusable)
   claim is_planned(result, config, usable, reading, now)
   claim heeds_limit(result, config, reading)
+  claim tells_soonest_tip(result, config, reading, now)
   claim any supply: Supply {
     is_supply_of(supply, config, reading, result.counted, now)
       and follows_from(result, config, supply)
@@ -163,6 +165,14 @@ fn soonest_tip(
 ) -> Int? {
   proved require every report in counted { is_usable(config, report, now) }
   proved require not screening.is_stale(config, reading.at, now)
+  proved require config.tip_at_kg == tip_at_kg
+  claim if result is some(soonest) { soonest >= 0 }
+  claim every second: Int {
+    if second >= 0 {
+      may_have_to_tip(second, config, reading, counted, speed, now)
+        == (result is some(soonest) and soonest <= second)
+    }
+  }
 
   there_s = try counted.map(report => line.ready_second(report, now)).min()
   excess_kg = reading.kg - reading.kg_laid_since(config, now) - tip_at_kg
@@ -220,6 +230,28 @@ pub proof fn is_never_caught_short(
   } by {
     schedule_is_cautious(given, config, supply, reading, now, later)
   }
+}
+
+// After a delayed reading, no truck has to tip before the first time that the crew is told of. This
+// supposes the worst: that the paver has gone at top speed since its reading.
+pub proof fn is_never_told_too_late(
+  given: Advice,
+  config: Config,
+  reading: Reading,
+  now: Moment,
+  second: Second,
+) {
+  require tells_soonest_tip(given, config, reading, now)
+  require not screening.is_stale(config, reading.at, now) and now - reading.at >= 1s
+  require given.queue?.first() is some(next) and second < (given.soonest_tip_s else next.tip_in_s)
+
+  spec paved = config.max_m_per_min.units * (now.micros() - reading.at.micros())
+    + given.pace.speed.units * second * 1_000_000
+  claim if config.tip_at_kg is some(tip_at_kg) and is_truck_there(given.counted, now, second) {
+    reading.kg * specks_per_kg - paved * config.kg_per_m.units > tip_at_kg * specks_per_kg
+  }
+
+  prove not may_have_to_tip(second, config, reading, given.counted, given.pace.speed, now)
 }
 
 // Every rounding leaves the schedule with less mix than there really is.
@@ -391,6 +423,41 @@ spec fn is_fit_turn(tip: Tip, report: Report, config: Config, now: Moment) -> Bo
     and (report.waiting or report.arrival - now <= 1s * tip.tip_in_s)
     and is_celsius_at(tip.celsius, config, report, now, tip.tip_in_s)
     and tip.celsius >= config.min_celsius
+}
+
+// The soonest tip is given just when the reading is a second old, and it's before the first turn.
+spec fn tells_soonest_tip(given: Advice, config: Config, reading: Reading, now: Moment) -> Bool {
+  next = given.queue?.first() else return given.soonest_tip_s is none
+  if now - reading.at < 1s { return given.soonest_tip_s is none }
+
+  (if given.soonest_tip_s is some(soonest) { 0 <= soonest < next.tip_in_s })
+    and every second in 0..next.tip_in_s {
+      may_have_to_tip(second, config, reading, given.counted, given.pace.speed, now)
+        == (given.soonest_tip_s is some(soonest) and soonest <= second)
+    }
+}
+
+// A truck is there, and the reading, less its allowance and what's been laid, leaves room for it.
+spec fn may_have_to_tip(
+  second: Int,
+  config: Config,
+  reading: Reading,
+  counted: [Report],
+  speed: Speed,
+  now: Moment,
+) -> Bool {
+  config.tip_at_kg is some(tip_at_kg)
+    and not screening.is_stale(config, reading.at, now)
+    and is_truck_there(counted, now, second)
+    and (reading.kg - reading.kg_laid_since(config, now)) * parts_per_kg
+        - speed.units * config.kg_per_m.units * second
+      <= tip_at_kg * parts_per_kg
+}
+
+spec fn is_truck_there(counted: [Report], now: Moment, second: Int) -> Bool {
+  any report in counted {
+    report.waiting or (report.arrival - now).micros() <= second * 1_000_000
+  }
 }
 
 spec fn is_queued(report: Report, queue: [Tip]) -> Bool {
