@@ -84,6 +84,12 @@ def check_largest_convoy():
         {"load": load_id(number), "reason": "past_cooling_table"} for number in range(MAX_LOADS)
     ]
 
+    # Of all these overdue loads, the last to report was due last.
+    for number in range(MAX_LOADS):
+        assert report_load(number, -5)["status"] == "recorded"
+    message = report_hopper()["message"]
+    assert message.count("overdue") == 1 and load_id(MAX_LOADS - 1) in message, message
+
     # The most mix on site has every truck waiting. A reading that's dated ahead has no age to
     # allow for, so the total is exact.
     for number in range(MAX_LOADS):
@@ -118,12 +124,16 @@ def check_largest_queue():
         assert report_load(number, due_s, kg, celsius)["status"] == "recorded"
     assert report_load(0, 86_000)["status"] == "recorded"
     planned_advice("runs_dry")
+    planned_advice("runs_dry", limit_m_per_min=99.99)
 
 
 # Each truck's mix is hot enough for nine minutes, so every speed loses some of them.
 def check_largest_queue_with_limit():
     for number in range(MAX_LOADS):
         assert report_load(number, 0, celsius=130, waiting=True)["status"] == "recorded"
+
+    # The reading is so old that the hopper may be empty by now.
+    assert "soonest tip is now" in planned_advice("no_load_coming", ahead_s=-60)["message"]
 
     # At the limit, a truck tips every 6 s, which saves 89. The slowest speed that saves as many
     # depends on how long the reports took to send, and has the last tip just in time.
