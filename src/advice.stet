@@ -250,8 +250,6 @@ pub proof fn is_never_told_too_late(
   claim if config.tip_at_kg is some(tip_at_kg) and is_truck_there(given.counted, now, second) {
     reading.kg * specks_per_kg - paved * config.kg_per_m.units > tip_at_kg * specks_per_kg
   }
-
-  prove not may_have_to_tip(second, config, reading, given.counted, given.pace.speed, now)
 }
 
 // Every rounding leaves the schedule with less mix than there really is.

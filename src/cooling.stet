@@ -40,8 +40,6 @@ fn starts_steeply(rows: [Row]) -> Bool {
     }
 
     for begin in 0..end + 1 {
-      invariant every done in 0..begin { is_fair_stretch(rows, done, end) }
-
       is_fair = is_within_a_degree(lost[end], lost[begin], lost[end - begin])
       prove is_fair == is_fair_stretch(rows, begin, end)
       if not is_fair { return false }
@@ -126,7 +124,23 @@ pub proof fn loss_never_falls(rows: Table, earlier: Duration, later: Duration) {
           rows[k - 1].celsius_lost <= less <= rows[k].celsius_lost
         }
       }
+
+      line_never_falls(rows[j - 1], rows[j], earlier.micros(), later.micros(), less, more)
     }
+  }
+}
+
+proof fn line_never_falls(
+  from: Row,
+  to: Row,
+  earlier: Int,
+  later: Int,
+  less: Celsius,
+  more: Celsius,
+) {
+  require from.minutes < to.minutes and from.celsius_lost <= to.celsius_lost and earlier <= later
+  claim if is_on_line(from, to, later, more) {
+    from.celsius_lost <= more and if is_on_line(from, to, earlier, less) { less <= more }
   }
 }
 
@@ -141,6 +155,7 @@ pub proof fn new_report_hides_little(rows: Table, gone: Minutes, left: Minutes) 
   if loss(rows, 1m * (gone + left)) is some(whole)
       and loss(rows, 1m * gone) is some(so_far)
       and loss(rows, 1m * left) is some(foreseen) {
+    // The table was checked unrounded, and each of these is its unrounded loss, rounded up.
     loss_is_rounded_up(rows, gone + left, whole)
     loss_is_rounded_up(rows, gone, so_far)
     loss_is_rounded_up(rows, left, foreseen)
@@ -208,10 +223,7 @@ proof fn rounding_keeps_a_degree(
 
   spec per = first.per * second.per
   spec most = b.units + c.units + 10
-  prove first.tenths * second.per <= b.units * per
-  prove second.tenths * first.per <= c.units * per
   prove whole.tenths * per <= most * per * whole.per
-  prove whole.tenths <= most * whole.per
 }
 
 // The stretch between these minutes loses at most a degree more than one as long from minute 0.

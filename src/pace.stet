@@ -127,8 +127,6 @@ pub proof fn has_mix_until_empty(
   coming = supply.arrivals.filter(arrival => second <= arrival.due_s < empty_s)
   if coming.min_by(arrival => arrival.due_s) is some(next) {
     prove supply.delivered(second) == supply.delivered(next.due_s)
-  } else {
-    prove supply.delivered(second) == supply.delivered(empty_s)
   }
 }
 

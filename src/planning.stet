@@ -60,7 +60,6 @@ pub fn choose(config: Config, site: Site, limit: Speed) -> Choice {
   faster = best_between(config, site, limit, config.max_m_per_min)
   unlimited = if faster.beats(allowed) { faster } else { allowed }
   proof unbeaten_is_best(allowed, config, site, limit)
-  proof unbeaten_is_best(unlimited, config, site, config.max_m_per_min)
   Choice { pace: allowed.pace, unlimited: unlimited.pace }
 }
 
@@ -87,6 +86,7 @@ fn best_between(config: Config, site: Site, low: Speed, high: Speed) -> Trial {
 
   var best = trial_at(config, site, high)
   for units in reverse low.units..high.units {
+    // It's the best of the speeds so far, which are the faster ones.
     invariant is_best_between(best, config, site, units, high.units)
 
     // No slower speed could beat it.
@@ -213,27 +213,13 @@ proof fn runs_out(config: Config, site: Site, speed: Speed, kg: Int, from_s: Int
 
   claim lasts_for(kg * parts_per_kg / rate, config, site, speed)
 
-  spec seconds = kg * parts_per_kg / rate
   prove site.delivered(planned, from_s) <= site.delivered(planned, to_s)
-  prove from_s <= seconds <= to_s
 }
 
 // Going by outlook and then by merit picks the speed that the rules ask for.
 proof fn unbeaten_is_best(best: Trial, config: Config, site: Site, top: Speed) {
   require is_best_between(best, config, site, config.min_m_per_min.units, top.units)
   claim is_best_up_to(best.pace, config, site, top)
-
-  prove every other: Speed {
-    if config.min_m_per_min <= other <= top { is_preferred(best.pace, other, config, site) }
-  } by {
-    winner_is_preferred(best, trial_at(config, site, other), config, site)
-  }
-}
-
-proof fn winner_is_preferred(best: Trial, rival: Trial, config: Config, site: Site) {
-  require is_true_trial(best, config, site) and is_true_trial(rival, config, site)
-  require not rival.beats(best) and (rival.pace.speed >= best.pace.speed or best.beats(rival))
-  claim is_preferred(best.pace, rival.pace.speed, config, site)
 }
 
 // The rest of this file defines the claims' terms.
