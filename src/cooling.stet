@@ -1,4 +1,6 @@
 // How much heat a load loses as time passes.
+part proofs/cooling
+
 import json { Json }
 import ./load { Celsius }
 
@@ -15,7 +17,7 @@ const start = Row { minutes: 0, celsius_lost: 0 }
 // The messages name the setting, since the error for a config file doesn't always.
 pub type Table = List<Row>
   where it.size >= 2 and it[0] == start and is_rising(it),
-    "cooling must begin with no loss at 0 minutes, and go on to later times with no less lost",
+    "cooling must begin with no loss at 0 minutes, and go on to later times with losses that never fall",
     starts_steeply(it),
     "cooling can't lose over 1 degree more in a later stretch than in one as long from minute 0"
 
@@ -130,20 +132,6 @@ pub proof fn loss_never_falls(rows: Table, earlier: Duration, later: Duration) {
   }
 }
 
-proof fn line_never_falls(
-  from: Row,
-  to: Row,
-  earlier: Int,
-  later: Int,
-  less: Celsius,
-  more: Celsius,
-) {
-  require from.minutes < to.minutes and from.celsius_lost <= to.celsius_lost and earlier <= later
-  claim if is_on_line(from, to, later, more) {
-    from.celsius_lost <= more and if is_on_line(from, to, earlier, less) { less <= more }
-  }
-}
-
 // Each report starts the table again. That can't hide over a degree of what a load loses on a trip.
 pub proof fn new_report_hides_little(rows: Table, gone: Minutes, left: Minutes) {
   claim if loss(rows, 1m * (gone + left)) is some(whole) {
@@ -171,61 +159,6 @@ pub proof fn new_report_hides_little(rows: Table, gone: Minutes, left: Minutes) 
   }
 }
 
-proof fn loss_is_rounded_up(rows: Table, minute: Int, lost: Celsius) {
-  require 0 <= minute <= max_minutes and loss(rows, 1m * minute) == lost
-  claim minute <= rows[rows.size - 1].minutes and rounds_up_to(unrounded_loss(rows, minute), lost)
-
-  prove every j in 0..rows.size {
-    every i in 0..j { rows[i].minutes < rows[j].minutes }
-  }
-
-  spec exact = unrounded_loss(rows, minute)
-  prove every j in 1..rows.size {
-    every i in 1..rows.size {
-      if is_exact(rows[i - 1], rows[i], minute, exact)
-          and is_on_line(rows[j - 1], rows[j], minute * 60_000_000, lost) {
-        rounds_up_to(exact, lost)
-      }
-    }
-  } by {
-    lines_agree(rows[i - 1], rows[i], rows[j - 1], rows[j], minute, exact, lost)
-  }
-}
-
-// A minute can be on two lines, if it's at the row where they meet.
-proof fn lines_agree(
-  from: Row,
-  to: Row,
-  other_from: Row,
-  other_to: Row,
-  minute: Int,
-  exact: Fraction,
-  lost: Celsius,
-) {
-  claim if is_exact(from, to, minute, exact)
-      and is_on_line(other_from, other_to, minute * 60_000_000, lost)
-      and ((from == other_from and to == other_to) or to == other_from or from == other_to) {
-    rounds_up_to(exact, lost)
-  }
-}
-
-proof fn rounding_keeps_a_degree(
-  whole: Fraction,
-  first: Fraction,
-  second: Fraction,
-  a: Celsius,
-  b: Celsius,
-  c: Celsius,
-) {
-  require is_within_a_degree(whole, first, second)
-  require rounds_up_to(whole, a) and rounds_up_to(first, b) and rounds_up_to(second, c)
-  claim a.units <= b.units + c.units + 10
-
-  spec per = first.per * second.per
-  spec most = b.units + c.units + 10
-  prove whole.tenths * per <= most * per * whole.per
-}
-
 // The stretch between these minutes loses at most a degree more than one as long from minute 0.
 spec fn is_fair_stretch(rows: [Row], begin: Int, end: Int) -> Bool {
   opaque
@@ -234,10 +167,6 @@ spec fn is_fair_stretch(rows: [Row], begin: Int, end: Int) -> Bool {
     unrounded_loss(rows, begin),
     unrounded_loss(rows, end - begin),
   )
-}
-
-spec fn rounds_up_to(exact: Fraction, lost: Celsius) -> Bool {
-  (lost.units - 1) * exact.per < exact.tenths <= lost.units * exact.per
 }
 
 // At this minute, `lost` is exactly on the straight line between two rows.
