@@ -1,140 +1,83 @@
 // Whole requests and replies on the example job, from a paver that may send a limit.
-import json
-import ./config { Config }
-import ./convoy { Convoy }
 import ./load { Report }
-import ./protocol
-import ./samples { due, job, noon, waiting }
-
-// `limit` is that field's JSON, or none to leave it out.
-fn hopper(limit: Str?, kg: Int = 10_000, at: Moment = noon, tipped: List<Text> = []) -> Text {
-  report = json.object().put("type", "hopper").put("at", at).put("kg", kg).put("tipped", tipped)
-  with_limit(report.finish(), limit)
-}
-
-fn with_limit(report: Str, limit: Str?) -> Text {
-  value = limit else return report
-  "{report.trim_suffix("}")},\"limit_m_per_min\":{value}}"
-}
-
-fn truck(report: Report) -> Text { `{"type":"load",` + json.encode(report).trim_prefix("\{") }
-
-// The replies to these datagrams, which follow the trucks' reports.
-fn replies(loads: [Report], datagrams: [Text], config: Config = job()) -> List<Text> {
-  var convoy = Convoy(), found = List<Text>()
-  for report in loads {
-    _ = protocol.answer(config, edit convoy, truck(report), noon)
-  }
-
-  for datagram in datagrams {
-    found.push(protocol.answer(config, edit convoy, datagram, noon) else panic("no reply"))
-  }
-
-  found
-}
-
-// A refusal's reason, or the advice's status, speed, `empty_in_s` and `on_site_kg`.
-fn figures(reply: Str) -> Text {
-  doc = json.parse(reply)
-  if doc.at("type").text() == "refused" { return doc.at("reason").text() }
-
-  numbers = ["m_per_min", "empty_in_s", "on_site_kg"].map(name => doc.at(name).json())
-  "{doc.at("status").text()} {numbers.join(" ")}"
-}
+import ./requests { figures, hopper, loads_in, message, replies, reply_to, truck, with_field }
+import ./samples { due, job, noon, planned_job, waiting }
 
 test "a bad limit is refused, and its report's tipped load still counts" {
   bad = each("0", "-1", "100.01", "3.005", `"3"`, "null", "true", "[3]")
-  found = replies([due("A", 150, 300s)], [hopper(bad, tipped: ["A"]), hopper(none)])
-  expect found.map(reply => figures(reply)) == ["malformed", "keeps_reserve 4.00 1125 10000"]
-  expect found[0].contains("limit_m_per_min") and found[1].contains(`"counted":["A"]`)
+  sent = [truck(due("A", 150, 300s)), hopper(tipped: ["A"], limit: bad), hopper()]
+  found = replies(job(), sent)
+  expect found.map(reply => figures(reply))
+    == ["recorded", "malformed", "keeps_reserve 4.00 1125 10000"]
+  expect found[1].contains("limit_m_per_min") and found[2].contains(`"counted":["A"]`)
 }
 
 test "a truck can't send a limit" {
-  expect figures(replies([], [with_limit(truck(due("A", 150, 300s)), "3")])[0]) == "malformed"
+  sent = with_field(truck(due("A", 150, 300s)), "limit_m_per_min", "3")
+  expect figures(reply_to(job(), [], [sent])) == "malformed"
 }
 
 test "reports of the same time conflict unless they have the same limit" {
   (first, second, expected) = each(
-    (hopper("3"), hopper("2"), "conflict"),
-    (hopper("3"), hopper(none), "conflict"),
-    (hopper(none), hopper("100"), "conflict"),
-    (hopper("0.01"), hopper("0.5"), "conflict"),
-    (hopper("3"), hopper("3.00"), "no_load_coming 1.00 1500 10000"),
+    (hopper(limit: "3"), hopper(limit: "2"), "conflict"),
+    (hopper(limit: "3"), hopper(), "conflict"),
+    (hopper(), hopper(limit: "100"), "conflict"),
+    (hopper(limit: "0.01"), hopper(limit: "0.5"), "conflict"),
+    (hopper(limit: "3"), hopper(limit: "3.00"), "no_load_coming 1.00 1500 10000"),
   )
-  found = replies([], [first, second, first]).map(reply => figures(reply))
+  found = replies(job(), [first, second, first]).map(reply => figures(reply))
   expect found == ["no_load_coming 1.00 1500 10000", expected, "no_load_coming 1.00 1500 10000"]
 }
 
-fn reply_to(loads: [Report], datagram: Text, config: Config = job()) -> Text {
-  replies(loads, [datagram], config)[0]
-}
-
-fn message(reply: Str) -> Text { json.parse(reply).at("message").text() }
-
 test "a limit that the advice doesn't pass changes nothing" {
   loads = [due("A", 150, 300s)]
-  unlimited = reply_to(loads, hopper(none))
+  unlimited = reply_to(job(), loads)
   expect figures(unlimited) == "keeps_reserve 4.00 1125 10000"
   expect message(unlimited) == "Pave at 4.00 m/min."
-  expect reply_to(loads, hopper(each("4", "5", "100"))) == unlimited
+  expect reply_to(job(), loads, [hopper(limit: each("4", "5", "100"))]) == unlimited
 }
 
 test "faster advice is held to the limit, though not below the range" {
   (limit, speed, empty_in_s) =
     each(("3", "3.00", 1500), ("3.99", "3.99", 1127), ("0.5", "1.00", 4500), ("0.01", "1.00", 4500))
-  reply = reply_to([due("A", 150, 300s)], hopper(limit))
+  reply = reply_to(job(), [due("A", 150, 300s)], [hopper(limit: limit)])
   expect figures(reply) == "keeps_reserve {speed} {empty_in_s} 10000"
   expect message(reply)
     == "Pave at {speed} m/min. The limit set the speed. Without it, the advice would be 4.00 m/min."
 }
 
 test "the allowance for a reading's age goes by the top speed, and not by the limit" {
-  reply = reply_to([due("A", 150, 300s)], hopper("2", at: noon - 30s))
+  reply = reply_to(job(), [due("A", 150, 300s)], [hopper(at: noon - 30s, limit: "2")])
   expect figures(reply) == "keeps_reserve 2.00 2100 8000"
 }
 
 test "the newest reading's limit applies, until a newer reading lifts it" {
   sent = [
-    hopper("3"),
-    hopper("3"),
-    hopper("2", at: noon - 1s),
-    hopper(none, at: noon - 1s),
-    hopper("2"),
-    hopper(none),
-    hopper(none, at: noon + 1s),
-    hopper("3"),
+    truck(due("A", 150, 300s)),
+    hopper(limit: "3"),
+    hopper(limit: "3"),
+    hopper(at: noon - 1s, limit: "2"),
+    hopper(at: noon - 1s),
+    hopper(limit: "2"),
+    hopper(),
+    hopper(at: noon + 1s),
+    hopper(limit: "3"),
   ]
   held = "keeps_reserve 3.00 1500 10000"
   lifted = "keeps_reserve 4.00 1125 10000"
-  expect replies([due("A", 150, 300s)], sent).map(reply => figures(reply))
-    == [held, held, held, held, "conflict", "conflict", lifted, lifted]
+  expect replies(job(), sent).map(reply => figures(reply))
+    == ["recorded", held, held, held, held, "conflict", "conflict", lifted, lifted]
 }
 
 test "a warning at the slowest speed is just as it is with no limit" {
   (kg, expected) = each((5000, "below_reserve 1.00 3750 5000"), (3000, "runs_dry 1.00 450 3000"))
   loads = [due("A", 150, 600s)]
-  reply = reply_to(loads, hopper(each("3", "0.5"), kg))
-  expect figures(reply) == expected and reply == reply_to(loads, hopper(none, kg))
+  reply = reply_to(job(), loads, [hopper(kg, limit: each("3", "0.5"))])
+  expect figures(reply) == expected and reply == reply_to(job(), loads, [hopper(kg)])
 }
 
 fn planned_reply(loads: [Report], limit: Str?) -> Text {
-  reply_to(loads, hopper(limit), Config { ..job(), tip_at_kg: 4000 })
-}
-
-// The turns in order, and then the excluded loads. Just the loads with turns have to be counted.
-fn loads_in(reply: Str) -> Text {
-  doc = json.parse(reply)
-  queued = doc.at("queue").list(f: tip => tip.at("load").text())
-  expect doc.at("counted").decode<List<Text>>().sorted() == queued.sorted()
-
-  turns = doc.at("queue").list(f: tip => {
-    "({tip.at("load").text()}, {tip.at("tip_in_s").int()}, {tip.at("celsius").json()})"
-  })
-
-  excluded =
-    doc.at("excluded").list(f: entry => { "{entry.at("load").text()}:{entry.at("reason").text()}" })
-
-  (turns + excluded).join(" ")
+  reply_to(planned_job(), loads, [hopper(limit: limit)])
 }
 
 test "the queue is planned at the limit" {

@@ -1,54 +1,7 @@
 // Whole requests and replies, on the example job with a `tip_at_kg` of 4000.
-import json
-import ./config { Config }
-import ./convoy { Convoy }
 import ./load { Celsius, Report }
-import ./protocol
-import ./samples { due, job, noon, waiting }
-
-fn planned_job() -> Config { Config { ..job(), tip_at_kg: 4000 } }
-
-fn hopper(kg: Int = 10_000, at: Moment = noon, tipped: List<Text> = []) -> Text {
-  json.object().put("type", "hopper").put("at", at).put("kg", kg).put("tipped", tipped).finish()
-}
-
-// The reply to the last of the paver's reports, which follow the trucks'.
-fn reply_to(
-  loads: [Report],
-  paver: List<Text> = [hopper()],
-  config: Config = planned_job(),
-) -> Text {
-  var convoy = Convoy(), reply = ""
-  trucks = loads.map(report => `{"type":"load",` + json.encode(report).trim_prefix("\{"))
-  for datagram in trucks + paver {
-    reply = protocol.answer(config, edit convoy, datagram, noon) else panic("no reply")
-  }
-
-  reply
-}
-
-// The status, the speed, `empty_in_s` and `on_site_kg`.
-fn figures(reply: Str) -> Text {
-  doc = json.parse(reply)
-  numbers = ["m_per_min", "empty_in_s", "on_site_kg"].map(name => doc.at(name).json())
-  "{doc.at("status").text()} {numbers.join(" ")}"
-}
-
-// The turns in order, and then the excluded loads. Just the loads with turns have to be counted.
-fn loads_in(reply: Str) -> Text {
-  doc = json.parse(reply)
-  queued = doc.at("queue").list(f: tip => tip.at("load").text())
-  expect doc.at("counted").decode<List<Text>>().sorted() == queued.sorted()
-
-  turns = doc.at("queue").list(f: tip => {
-    "({tip.at("load").text()}, {tip.at("tip_in_s").int()}, {tip.at("celsius").json()})"
-  })
-
-  excluded =
-    doc.at("excluded").list(f: entry => { "{entry.at("load").text()}:{entry.at("reason").text()}" })
-
-  (turns + excluded).join(" ")
-}
+import ./requests { figures, hopper, loads_in, message, reply_to }
+import ./samples { due, job, noon, planned_job, waiting }
 
 fn all_waiting(ids: Str, celsius: Celsius) -> List<Report> {
   ids.words().map(id => waiting(id, celsius))
@@ -56,44 +9,44 @@ fn all_waiting(ids: Str, celsius: Celsius) -> List<Report> {
 
 test "the cooler truck tips first, and the reading's age lowers the speed" {
   loads = [waiting("A", 150), waiting("B", 140), due("C", 150, 1200s)]
-  reply = reply_to(loads)
+  reply = reply_to(planned_job(), loads)
   expect figures(reply) == "keeps_reserve 6.00 1750 50000"
   expect loads_in(reply) == "(B, 150, 138.0) (A, 650, 141.5) (C, 1200, 137.0)"
 
-  aged = reply_to(loads, [hopper(at: noon - 30s)])
+  aged = reply_to(planned_job(), loads, [hopper(at: noon - 30s)])
   expect figures(aged) == "keeps_reserve 5.75 1773 48000"
   expect loads_in(aged) == "(B, 157, 137.9) (A, 679, 141.3) (C, 1200, 137.0)"
 }
 
 test "loads that cool in the queue don't hide that the hopper will run dry" {
   loads = all_waiting("A B C D E", 133) + [due("F", 160, 1800s)]
-  reply = reply_to(loads)
+  reply = reply_to(planned_job(), loads)
   expect figures(reply) == "runs_dry 1.00 1500 10000"
   expect loads_in(reply)
     == "(F, 1800, 142.0) A:cools_in_queue B:cools_in_queue C:cools_in_queue D:cools_in_queue "
       + "E:cools_in_queue"
 
-  unplanned = reply_to(loads, config: job())
+  unplanned = reply_to(job(), loads)
   expect figures(unplanned) == "keeps_reserve 9.00 2166 110000"
   expect unplanned.ends_with(`"counted":["A","B","C","D","E","F"],"excluded":[]}`)
 }
 
 test "with nothing on the road, the speed is just enough to save the waiting loads" {
-  reply = reply_to(all_waiting("A B C D E", 150))
+  reply = reply_to(planned_job(), all_waiting("A B C D E", 150))
   expect figures(reply) == "no_load_coming 6.33 2606 110000"
   expect loads_in(reply)
     == "(A, 143, 148.0) (B, 617, 141.8) (C, 1091, 137.9) (D, 1564, 133.9) (E, 2038, 130.0)"
 }
 
 test "the cooling table's end can set the speed" {
-  reply = reply_to(all_waiting("A B C", 170))
+  reply = reply_to(planned_job(), all_waiting("A B C", 170))
   expect figures(reply) == "no_load_coming 1.92 5468 70000"
   expect loads_in(reply) == "(A, 469, 163.7) (B, 2032, 150.0) (C, 3594, 137.0)"
 }
 
 test "a load that no speed can save leaves the queue empty, and the other reasons come first" {
   (celsius, reason) = each((Celsius(130.1), "cools_in_queue"), (Celsius(129.9), "too_cold"))
-  reply = reply_to([waiting("A", celsius)])
+  reply = reply_to(planned_job(), [waiting("A", celsius)])
   expect figures(reply) == "no_load_coming 1.00 1500 10000"
   expect reply.contains(`"queue":[]`) and loads_in(reply) == "A:{reason}"
 }
@@ -105,55 +58,55 @@ test "the advice can be faster than a speed that would run dry" {
     (3000s, "runs_dry 1.50 3000 30000", "(A, 600, 130.0) (B, 3000, 132.0)"),
     (3100s, "runs_dry 1.50 3000 30000", "(A, 600, 130.0) (B, 3100, 131.1)"),
   )
-  reply = reply_to([waiting("A", 138), due("B", 160, due_in)])
+  reply = reply_to(planned_job(), [waiting("A", 138), due("B", 160, due_in)])
   expect figures(reply) == expected and loads_in(reply) == loads
 }
 
 test "if every speed is empty as soon as any other, the advice is the slowest" {
-  expect figures(reply_to([due("B", 160, 600s)], [hopper(0)])) == "runs_dry 1.00 0 0"
+  expect figures(reply_to(planned_job(), [due("B", 160, 600s)], [hopper(0)])) == "runs_dry 1.00 0 0"
 
   // A tips from 1.50 m/min, but only makes up for the faster speed.
   small = Report { ..waiting("A", 138), kg: each(5000, 5009) }
-  expect figures(reply_to([small, due("B", 160, 3100s)])) == "runs_dry 1.00 1500 10000"
-  expect figures(reply_to([Report { ..small, kg: 5010 }, due("B", 160, 3100s)]))
+  expect figures(reply_to(planned_job(), [small, due("B", 160, 3100s)]))
+    == "runs_dry 1.00 1500 10000"
+  expect figures(reply_to(planned_job(), [Report { ..small, kg: 5010 }, due("B", 160, 3100s)]))
     == "runs_dry 1.50 1501 15010"
 }
 
 test "a load from the road goes ahead of a hotter one, if it lasts until there's room" {
-  reply = reply_to([waiting("A", 150), due("B", 134, 120s)], [hopper(24_000)])
+  reply = reply_to(planned_job(), [waiting("A", 150), due("B", 134, 120s)], [hopper(24_000)])
   expect figures(reply) == "keeps_reserve 10.00 960 44000"
   expect loads_in(reply) == "(B, 300, 130.0) (A, 600, 142.0)"
 
-  cooler = reply_to([waiting("A", 150), due("B", 133.9, 120s)], [hopper(24_000)])
+  cooler = reply_to(planned_job(), [waiting("A", 150), due("B", 133.9, 120s)], [hopper(24_000)])
   expect figures(cooler) == "keeps_reserve 10.00 660 44000"
   expect loads_in(cooler) == "(A, 300, 146.0) B:cools_in_queue"
 }
 
 test "turns may share a second, and a tipped load is in none of the lists" {
   loads = [waiting("a", 150), Report { ..waiting("B", 150), kg: 3000 }, due("C", 150, 600s)]
-  reply = reply_to(loads, [hopper(1000)])
+  reply = reply_to(planned_job(), loads, [hopper(1000)])
   expect figures(reply) == "keeps_reserve 5.50 1200 24000"
   expect loads_in(reply) == "(B, 0, 150.0) (a, 0, 150.0) (C, 600, 142.0)"
 
-  later = reply_to(loads, [hopper(1000), hopper(4000, noon + 1s, ["B"])])
+  later = reply_to(planned_job(), loads, [hopper(1000), hopper(4000, noon + 1s, ["B"])])
   expect figures(later) == figures(reply)
   expect loads_in(later) == "(a, 0, 150.0) (C, 600, 142.0)"
 }
 
 test "the plan goes on from an empty hopper" {
-  reply = reply_to([due("A", 150, 600s), due("B", 160, 660s)], [hopper(3000)])
+  reply = reply_to(planned_job(), [due("A", 150, 600s), due("B", 160, 660s)], [hopper(3000)])
   expect figures(reply) == "runs_dry 1.00 450 3000"
   expect loads_in(reply) == "(A, 600, 142.0) (B, 3000, 132.0)"
 }
 
 test "a load that cools in one advice's queue can count in the next" {
   loads = [waiting("A", 130.1)]
-  expect loads_in(reply_to(loads, [hopper(), hopper(4000, noon + 1s)])) == "(A, 0, 130.1)"
+  expect loads_in(reply_to(planned_job(), loads, [hopper(), hopper(4000, noon + 1s)]))
+    == "(A, 0, 130.1)"
 }
 
-fn message(reply: Str) -> Text { json.parse(reply).at("message").text() }
-
-fn message_for(loads: [Report]) -> Text { message(reply_to(loads)) }
+fn message_for(loads: [Report]) -> Text { message(reply_to(planned_job(), loads)) }
 
 test "the message names the next load to tip, and says how many cool in the queue" {
   expect message_for([waiting("A", 150), waiting("B", 140), due("C", 150, 1200s)])
@@ -182,7 +135,7 @@ test "a warning calls a speed the slowest only if it is" {
 }
 
 fn reply_after_delay(loads: [Report], age: Duration) -> Text {
-  reply_to(loads, [hopper(at: noon - age)])
+  reply_to(planned_job(), loads, [hopper(at: noon - age)])
 }
 
 test "after a delayed reading, the message gives the soonest tip as well as the first turn" {

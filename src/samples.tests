@@ -11,6 +11,9 @@ pub fn job() -> Config {
   json.decode<Config>(config_json) catch _ { panic("the example is valid") }
 }
 
+// The same job with its queue planned. The hopper has room for a truck at 4 tonnes.
+pub fn planned_job() -> Config { Config { ..job(), tip_at_kg: 4000 } }
+
 pub const noon = Moment.from_seconds(1_799_236_800)  // 2027-01-06T12:00:00Z
 
 // A report of 20 tonnes at 150 degrees, due at ten past noon.
