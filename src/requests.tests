@@ -1,6 +1,7 @@
 // The helpers for tests of whole requests and replies, which all happen at noon. A new case goes in
 // the file for its subject:
 // - protocol.tests, for the layout of the messages, and for late, repeated and tipped reports
+// - waiting_cases.tests, for trucks that are waiting or overdue
 // - limit_cases.tests, for the paver's limit
 // - queue_cases.tests, for a job with `tip_at_kg`
 import json
@@ -60,6 +61,11 @@ pub fn reply_to(config: Config, loads: [Report], datagrams: List<Text> = [hopper
 pub fn status(reply: Str) -> Text {
   doc = json.parse(reply)
   doc.at(if doc.at("type").text() == "refused" { "reason" } else { "status" }).text()
+}
+
+// The status of the reply to each of these datagrams.
+pub fn statuses(config: Config, datagrams: [Text]) -> List<Text> {
+  replies(config, datagrams).map(reply => status(reply))
 }
 
 // The status, and for advice, the speed, `empty_in_s` and `on_site_kg` too.
