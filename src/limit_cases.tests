@@ -161,3 +161,15 @@ test "the message says what the limit costs, and doesn't warn against a slower s
       + "the advice would be 3.23 m/min. Tip B next, in 1300 s. "
       + "At this speed, 1 load will cool in the queue."
 }
+
+test "the message gives the limit, then the queue, and then the overdue load" {
+  loads = [waiting("A", 150), waiting("B", 131), due("C", 150, 600s), due("D", 150, -5s)]
+  reply = reply_to(planned_job(), loads, [hopper(at: noon - 30s, limit: "5")])
+  expect figures(reply) == "keeps_reserve 5.00 1440 28000"
+  expect loads_in(reply) == "(A, 180, 147.6) (C, 780, 140.5) D:overdue B:cools_in_queue"
+  expect message(reply)
+    == "Pave at 5.00 m/min. The limit set the speed. Without it, the advice would be 6.50 m/min. "
+      + "Tip A next, in 180 s. The hopper reading is delayed, so the soonest tip is in 120 s. "
+      + "Tip as soon as there's room. At this speed, 1 load will cool in the queue. "
+      + "Load D is overdue. Ask its truck to report again."
+}

@@ -1,4 +1,4 @@
-import ./requests { counted, excluded, figures, message, reply_to }
+import ./requests { message, reply_to }
 import ./samples { job, noon }
 
 const load_request = `{"type":"load","load":"A","at":"2027-01-06T12:00:00Z",`
@@ -74,46 +74,4 @@ test "each warning is in plain words" {
   expect message(reply_to(job(), [], [hopper_request]))
     == "No usable load is on its way. "
       + "Even at the slowest speed, 1.00 m/min, the hopper will be empty in 1500 s."
-}
-
-test "a hopper report that was overtaken is answered from the newer one" {
-  older = `{"type":"hopper","at":"2027-01-06T11:59:59Z","kg":15000}`
-  expect figures(reply_to(job(), [], [load_request, hopper_request, older]))
-    == "keeps_reserve 2.00 2250 10000"
-}
-
-test "a stale hopper report gets no advice, but its tipped loads stop counting" {
-  stale = `{"type":"hopper","at":"2027-01-06T11:57:59Z","kg":25000,"tipped":["A"]}`
-  expect first_answer(stale)
-    == `{"type":"refused","reason":"stale_reading",`
-      + `"message":"The newest hopper reading is too old to advise on. Check the clocks."}`
-
-  reply = reply_to(job(), [], [load_request, stale, hopper_request])
-  expect counted(reply).is_empty() and excluded(reply).is_empty()
-}
-
-// A is tipped, B is held up, C turns out to be cold, and D goes quiet.
-fn story() -> List<Text> {
-  earlier = noon - 30s
-  sent: List<Request> = [
-    :load(Report { ..samples.report("A", earlier), arrival: earlier, waiting: true }),
-    :load(Report { ..samples.report("B", earlier), arrival: noon + 1m }),
-    :load(samples.report("C", earlier)),
-    :load(samples.report("D", noon - 5m)),
-    :hopper(HopperReport { at: earlier, kg: 3000 }),
-    :hopper(HopperReport { at: noon - 10s, kg: 22_500, tipped: ["A"] }),
-    :load(samples.report("B")),
-    :load(Report { ..samples.report("C"), celsius: 131 }),
-    :hopper(HopperReport { at: noon, kg: 22_000 }),
-  ]
-  sent.map(request => json.encode(request))
-}
-
-test "however datagrams are repeated and reordered, the advice ends up the same" (picks: [u8]) {
-  sent = story()
-  shuffled = picks.map(pick => sent[Int(pick) % sent.size])
-  missed = sent.filter(datagram => not shuffled.has(datagram))
-  reply = reply_to(job(), [], shuffled + missed + [sent[4]])
-  expect figures(reply) == "keeps_reserve 5.00 1260 22000" and counted(reply) == ["B"]
-  expect excluded(reply).sorted() == ["C:too_cold", "D:stale"]
 }

@@ -166,3 +166,23 @@ test "the soonest tip waits for a counted truck, and is left out if it's the fir
   expect message(reply_after_delay([due("A", 150, 600s), waiting("B", 130.1)], 30s))
     == "Pave at 1.50 m/min. Tip A next, in 600 s. At this speed, 1 load will cool in the queue."
 }
+
+test "the soonest tip can come before the truck with the first turn is there" {
+  reply = reply_after_delay([waiting("A", 150), due("B", 140, 80s), due("C", 150, 600s)], 30s)
+  expect figures(reply) == "keeps_reserve 10.00 1020 28000"
+  expect loads_in(reply) == "(B, 90, 138.8) (A, 390, 144.8) (C, 690, 141.2)"
+  expect message(reply)
+    == "Pave at 10.00 m/min. Tip B next, in 90 s. The hopper reading is delayed, so the soonest "
+      + "tip is in 60 s. Tip as soon as there's room."
+}
+
+test "a reading that was overtaken gets the newer one's turns and soonest tip" {
+  loads = all_waiting("A B", 150) + [due("C", 150, 600s)]
+  newer = hopper(at: noon - 10s)
+  reply = reply_to(planned_job(), loads, [newer])
+  expect figures(reply) == "keeps_reserve 10.00 1039 49333"
+  expect message(reply)
+    == "Pave at 10.00 m/min. Tip A next, in 90 s. The hopper reading is delayed, so the soonest "
+      + "tip is in 80 s. Tip as soon as there's room."
+  expect reply_to(planned_job(), loads, [newer, hopper(3000, noon - 70s)]) == reply
+}

@@ -1,6 +1,7 @@
 // The helpers for tests of whole requests and replies, which all happen at noon. A new case goes in
 // the file for its subject:
-// - protocol.tests, for the layout of the messages, and for late, repeated and tipped reports
+// - protocol.tests, for the layout of the messages
+// - report_cases.tests, for late, repeated and stale reports, and tipped loads
 // - waiting_cases.tests, for trucks that are waiting or overdue
 // - limit_cases.tests, for the paver's limit
 // - queue_cases.tests, for a job with `tip_at_kg`

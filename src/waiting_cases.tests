@@ -4,7 +4,7 @@ import ./load { Celsius, LoadId, Report }
 import ./requests {
   counted, excluded, figures, hopper, message, reply_to, status, statuses, truck, with_field,
 }
-import ./samples { due, job, noon, waiting }
+import ./samples { due, job, noon, planned_job, waiting }
 
 // The advice after these datagrams, with B ten minutes away and too little in the hopper to last.
 fn advice_when_short(datagrams: [Text]) -> Text {
@@ -131,4 +131,12 @@ test "of several overdue loads, the message names the last that was due, and the
 test "a late load that's stale or tipped isn't named as overdue" {
   loads = [due("B", 150, 580s), Report { ..late("A", 5s), at: noon - 121s }, late("C", 5s)]
   expect message(reply_to(job(), loads, [hopper(tipped: ["C"])])) == "Pave at 2.06 m/min."
+}
+
+test "if the only load is overdue, none is coming, and the message names it" {
+  reply = reply_to(each(job(), planned_job()), [late("A", 5s)])
+  expect figures(reply) == "no_load_coming 1.00 1500 10000"
+  expect message(reply)
+    == "No usable load is on its way. Even at the slowest speed, 1.00 m/min, the hopper will be "
+      + "empty in 1500 s. Load A is overdue. Ask its truck to report again."
 }
