@@ -4,12 +4,13 @@ part proofs/advice
 import ./config { Config, Speed, TipAtKg }
 import ./convoy { Convoy, max_loads }
 import ./hopper { Reading }
-import ./line { Line, Second, is_celsius_at }
+import ./line { Line, is_celsius_at }
 import ./load { LoadId, Report }
-import ./pace { Arrival, OnSiteKg, Pace, Supply, parts_per_kg }
+import ./pace { Arrival, Pace, Supply }
 import ./planning { Choice, Site, Tip }
 import ./screening { Exclusion, is_first_reason, is_usable }
 import ./turns { Turn, has_turn }
+import ./units { OnSiteKg, Second, is_ready_second, parts_per_kg, rate_at, ready_second }
 
 pub data Excluded { load: LoadId, reason: Exclusion }
 
@@ -174,9 +175,9 @@ fn soonest_tip(
     }
   }
 
-  there_s = try counted.map(report => line.ready_second(report, now)).min()
+  there_s = try counted.map(report => ready_second(report, now)).min()
   excess_kg = reading.kg - reading.kg_laid_since(config, now) - tip_at_kg
-  room_s = (excess_kg * parts_per_kg).ceil_div(speed.units * config.kg_per_m.units)
+  room_s = (excess_kg * parts_per_kg).ceil_div(rate_at(config, speed))
   max(room_s, there_s)
 }
 
@@ -186,7 +187,7 @@ fn is_in(queue: [Tip], report: Report) -> Bool {
   queue.any(tip => tip.load == report.load)
 }
 
-// Each load is either on site or on its way. Arrivals are rounded up, so none is expected early.
+// Each load is either on site or on its way.
 fn supply_from(config: Config, reading: Reading, loads: [Report], now: Moment) -> Supply {
   proved require loads.size <= max_loads
   proved require every report in loads { is_usable(config, report, now) }
@@ -198,8 +199,7 @@ fn supply_from(config: Config, reading: Reading, loads: [Report], now: Moment) -
     if report.waiting {
       on_site_kg += report.kg
     } else {
-      due_s = (report.arrival - now).micros().ceil_div(1_000_000)
-      arrivals.push(Arrival { due_s, kg: report.kg })
+      arrivals.push(Arrival { due_s: ready_second(report, now), kg: report.kg })
     }
   }
 

@@ -1,7 +1,8 @@
 // What the paver says about its hopper.
 import ./config { Config, Speed }
-import ./pace { parts_per_kg }
+import ./pace
 import ./screening
+import ./units { parts_per_kg, rate_at }
 
 pub type HopperKg = Int where 0 <= it <= 100_000
 
@@ -34,9 +35,15 @@ pub fn Reading.kg_laid_since(self, config: Config, now: Moment) -> Int {
   // It's what the top speed lays in the reading's age, rounded up to a millisecond and then to a
   // kilogram.
   spec age = max(now.micros() - @at.micros(), 0)
-  claim pace.is_enough(result, config, config.max_m_per_min, age.round_up(1000))
-  claim not pace.is_enough(result - 1, config, config.max_m_per_min, age.round_up(1000))
+  claim is_enough(result, config, config.max_m_per_min, age.round_up(1000))
+  claim not is_enough(result - 1, config, config.max_m_per_min, age.round_up(1000))
 
   age_ms = max(now - @at, 0s).micros().ceil_div(1000)
-  (config.max_m_per_min.units * config.kg_per_m.units * age_ms).ceil_div(1000 * parts_per_kg)
+  (rate_at(config, config.max_m_per_min) * age_ms).ceil_div(1000 * parts_per_kg)
+}
+
+// Whether this much mix covers paving for this long. A speed's units are hundredths of a metre a
+// minute, and those of `kg_per_m` are tenths of a kilogram.
+spec fn is_enough(kg: Int, config: Config, speed: Speed, micros: Int) -> Bool {
+  kg * 10 * 100 * 60_000_000 >= config.kg_per_m.units * speed.units * micros
 }

@@ -4,12 +4,7 @@ import ./convoy { max_loads }
 import ./cooling
 import ./load { Celsius, Report }
 import ./screening { is_usable }
-
-// No load is still hot enough at this second, since it's past the end of any cooling table.
-pub const horizon_s = 100_000
-
-// Whole seconds from now.
-pub type Second = Int where 0 <= it <= horizon_s
+import ./units { Second, horizon_s, is_ready_second, ready_second }
 
 pub data Truck {
   report: Report,
@@ -50,14 +45,6 @@ pub fn Line.of(config: Config, usable: [Report], now: Moment) -> Line {
   prove by_urgency.map(truck => truck.report) == timed.map(pair => pair.1)
 
   Line { by_arrival: by_urgency.sorted_by(truck => truck.ready_s), by_urgency }
-}
-
-// An arrival is rounded up, so that no truck is expected early.
-pub fn ready_second(report: Report, now: Moment) -> Second {
-  proved require report.waiting or 0s < report.arrival - now <= 25h
-  claim is_ready_second(result, report, now)
-
-  if report.waiting { 0 } else { (report.arrival - now).micros().ceil_div(1_000_000) }
 }
 
 // A load's temperature at this second, or none if it isn't hot enough then.
@@ -146,11 +133,6 @@ pub spec fn Line.is_timed(self, config: Config, now: Moment) -> Bool {
 spec fn is_more_urgent(truck: Truck, other: Truck) -> Bool {
   truck.last_hot_s < other.last_hot_s
     or (truck.last_hot_s == other.last_hot_s and truck.report.load < other.report.load)
-}
-
-pub spec fn is_ready_second(second: Int, report: Report, now: Moment) -> Bool {
-  rounding = second * 1_000_000 - (report.arrival - now).micros()
-  if report.waiting { second == 0 } else { 0 <= rounding < 1_000_000 }
 }
 
 spec fn is_last_hot_second(last: Second, config: Config, report: Report, now: Moment) -> Bool {

@@ -2,14 +2,9 @@
 import ./config { Config, MetresPerMinute, Speed }
 import ./convoy { max_loads }
 import ./load { LoadKg }
+import ./units { OnSiteKg, horizon_s, parts_per_kg, rate_at, seconds_to_lay }
 
-// Mix is counted in parts of a kilogram, which keeps the arithmetic exact. One part is laid in a
-// second at 0.01 metres a minute and 0.1 kg a metre.
-pub const parts_per_kg = 60 * 100 * 10
-
-// Both bounds are beyond what the cooling table and the number of loads allow.
-pub type DueSeconds = Int where 1 <= it <= 100_000
-pub type OnSiteKg = Int where 0 <= it <= 100_000_000
+pub type DueSeconds = Int where 1 <= it <= horizon_s
 
 pub data Arrival { due_s: DueSeconds, kg: LoadKg }
 
@@ -67,7 +62,7 @@ fn fastest_keeping_reserve(config: Config, supply: Supply) -> Speed? {
 fn is_empty_at(config: Config, supply: Supply, speed: Speed, second: DueSeconds) -> Bool {
   claim result == (level(config, supply, speed, second) <= 0)
 
-  supply.kg_before(second) * parts_per_kg <= speed.units * config.kg_per_m.units * second
+  supply.kg_before(second) * parts_per_kg <= rate_at(config, speed) * second
 }
 
 // How many whole seconds the mix lasts at this speed, if no other load turns up.
@@ -79,7 +74,7 @@ pub fn seconds_until_empty(config: Config, supply: Supply, speed: Speed) -> Int 
     .min_by(arrival => arrival.due_s)
   cutoff = first_late?.due_s else Int.max_value()
   kg = supply.kg_before(cutoff)
-  seconds = kg * parts_per_kg / (speed.units * config.kg_per_m.units)
+  seconds = seconds_to_lay(kg, rate_at(config, speed))
 
   // The loads that were added up are the ones that come in time.
   prove seconds <= cutoff
@@ -188,12 +183,6 @@ pub spec fn lasts_for(seconds: Int, config: Config, supply: Supply, speed: Speed
     and every arrival in supply.arrivals {
       if arrival.due_s < seconds { level(config, supply, speed, arrival.due_s) > 0 }
     }
-}
-
-// Whether this much mix covers paving for this long. A speed's units are hundredths of a metre a
-// minute, and those of `kg_per_m` are tenths of a kilogram.
-pub spec fn is_enough(kg: Int, config: Config, speed: Speed, micros: Int) -> Bool {
-  kg * 10 * 100 * 60_000_000 >= config.kg_per_m.units * speed.units * micros
 }
 
 pub spec fn is_in_range(config: Config, speed: Speed) -> Bool {

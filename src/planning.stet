@@ -3,10 +3,11 @@
 import json { Json }
 import ./config { Config, MetresPerMinute, Speed, TipAtKg }
 import ./hopper { HopperKg }
-import ./line { Line, Second, Truck, is_celsius_at }
+import ./line { Line, Truck, is_celsius_at }
 import ./load { Celsius, LoadId }
-import ./pace { Outlook, Pace, is_in_range, parts_per_kg }
+import ./pace { Outlook, Pace, is_in_range }
 import ./turns { Paver, Turn, are_sound, has_turn, is_plan }
+import ./units { Second, parts_per_kg, rate_at, seconds_to_lay }
 
 // All that the plans start from.
 pub data Site {
@@ -30,7 +31,7 @@ pub fn Site.turns_at(self, config: Config, speed: Speed) -> List<Turn> {
   claim never panics
   claim terminates
 
-  rate = speed.units * config.kg_per_m.units
+  rate = rate_at(config, speed)
   turns.plan(@line, Paver { hopper_kg: @hopper_kg, tip_at_kg: @tip_at_kg, rate })
 }
 
@@ -85,14 +86,14 @@ fn best_between(config: Config, site: Site, low: Speed, high: Speed) -> Trial {
   claim is_best_between(result, config, site, low.units, high.units)
 
   var best = trial_at(config, site, high)
-  for units in reverse low.units..high.units {
+  for hundredths in reverse low.units..high.units {
     // It's the best of the speeds so far, which are the faster ones.
-    invariant is_best_between(best, config, site, units, high.units)
+    invariant is_best_between(best, config, site, hundredths, high.units)
 
     // No slower speed could beat it.
     if best.pace.outlook is :keeps_reserve { break }
 
-    slower = trial_at(config, site, MetresPerMinute.units(units))
+    slower = trial_at(config, site, MetresPerMinute.units(hundredths))
     if not best.beats(slower) { best = slower }
   }
 
@@ -111,7 +112,7 @@ fn trial_at(config: Config, site: Site, speed: Speed) -> Trial {
   }
 
   // The mix on site is lowest just before a load arrives.
-  rate = speed.units * config.kg_per_m.units
+  rate = rate_at(config, speed)
   var kg = max(site.hopper_kg + waiting - site.allowance_kg, 0), is_short = false
   spec planned = site.turns_at(config, speed)
   spec trucks = site.line.by_arrival
@@ -145,7 +146,7 @@ fn trial_at(config: Config, site: Site, speed: Speed) -> Trial {
     parts_left = kg * parts_per_kg - rate * truck.ready_s
     if parts_left <= 0 {
       proof runs_out(config, site, speed, kg, reached_s, truck.ready_s)
-      return Trial { pace: Pace { outlook: :runs_dry, speed }, merit: kg * parts_per_kg / rate }
+      return Trial { pace: Pace { outlook: :runs_dry, speed }, merit: seconds_to_lay(kg, rate) }
     }
 
     if parts_left < config.reserve_kg * parts_per_kg { is_short = true }

@@ -5,9 +5,10 @@ import ./config { Config, MetresPerMinute, Speed }
 import ./convoy { Convoy, Receipt, Refusal, has_noted_hopper, has_noted_load }
 import ./hopper { HopperKg, Reading }
 import ./load { LoadId, Report }
-import ./pace { OnSiteKg, Outlook }
+import ./pace { Outlook }
 import ./planning { Tip }
 import ./screening
+import ./units { OnSiteKg }
 
 pub const max_request_bytes = 8192
 

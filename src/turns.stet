@@ -1,11 +1,8 @@
 // Plans which truck tips when, at one steady speed.
 import ./config { TipAtKg }
 import ./hopper { HopperKg }
-import ./line { Line, Second, Truck, horizon_s }
-import ./pace { parts_per_kg }
-
-// The parts that are laid in a second, which is a speed's units times those of `kg_per_m`.
-pub type Rate = Int where 1 <= it <= 10_000_000_000
+import ./line { Line, Truck }
+import ./units { Rate, Second, horizon_s, parts_per_kg }
 
 pub data Paver { hopper_kg: HopperKg, tip_at_kg: TipAtKg, rate: Rate }
 pub data Turn { rank: Size, second: Second }

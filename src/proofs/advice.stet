@@ -99,14 +99,14 @@ proof fn counted_loads_meet_outlook(
   spec coming = counted.filter(report => not report.waiting)
   prove every report in usable {
     any truck in site.line.by_arrival {
-      truck.report == report and line.is_ready_second(truck.ready_s, report, now)
+      truck.report == report and is_ready_second(truck.ready_s, report, now)
     }
   }
 
   prove every i, arrival in supply.arrivals {
     usable.has(coming[i])
       and not coming[i].waiting
-      and line.is_ready_second(arrival.due_s, coming[i], now)
+      and is_ready_second(arrival.due_s, coming[i], now)
   }
 
   prove every arrival in supply.arrivals {
@@ -187,7 +187,7 @@ proof fn delivers_the_same(
   prove is_permutation(reports, usable)
   prove every truck in trucks {
     has_turn(truck, planned) == is_queued(truck.report, queue)
-      and line.is_ready_second(truck.ready_s, truck.report, now)
+      and is_ready_second(truck.ready_s, truck.report, now)
   }
 
   permutation_sum(reports, usable, report => if is_queued(report, queue) and report.waiting {

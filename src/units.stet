@@ -1,0 +1,44 @@
+// The units that mix and time are counted in, and how large the counts can get. The bounds refuse
+// no input. They're what lets the prover show that the arithmetic never overflows.
+import ./config { Config, Speed }
+import ./load { Report }
+
+// Mix is counted in parts of a kilogram, which keeps the arithmetic exact. One part is laid in a
+// second at 0.01 metres a minute and 0.1 kg a metre.
+pub const parts_per_kg = 60 * 100 * 10
+
+// The parts that are laid in a second. The most is at 100 metres a minute and 100 tonnes a metre.
+pub type Rate = Int where 1 <= it <= 10_000_000_000
+
+pub fn rate_at(config: Config, speed: Speed) -> Rate { speed.units * config.kg_per_m.units }
+
+// How many whole seconds this much mix lasts.
+pub fn seconds_to_lay(kg: Int, rate: Rate) -> Int {
+  proved require 0 <= kg <= 150_000_000
+
+  kg * parts_per_kg / rate
+}
+
+// This is about twice what there can be, with 100 tonnes in the hopper and in each of 500 trucks.
+pub type OnSiteKg = Int where 0 <= it <= 100_000_000
+
+// A cooling table ends within a day. So by this second, every usable load has arrived, and none is
+// still hot enough.
+pub const horizon_s = 100_000
+
+// Whole seconds from now.
+pub type Second = Int where 0 <= it <= horizon_s
+
+// The first second at which a truck is there. An arrival is rounded up, so that no truck is
+// expected early.
+pub fn ready_second(report: Report, now: Moment) -> Second {
+  proved require report.waiting or 0s < report.arrival - now <= 25h
+  claim is_ready_second(result, report, now)
+
+  if report.waiting { 0 } else { (report.arrival - now).micros().ceil_div(1_000_000) }
+}
+
+pub spec fn is_ready_second(second: Int, report: Report, now: Moment) -> Bool {
+  rounding = second * 1_000_000 - (report.arrival - now).micros()
+  if report.waiting { second == 0 } else { 0 <= rounding < 1_000_000 }
+}
