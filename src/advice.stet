@@ -2,10 +2,10 @@
 part proofs/advice
 
 import ./config { Config, Speed, TipAtKg }
-import ./convoy { Convoy, max_loads }
+import ./convoy { Convoy }
 import ./hopper { Reading }
 import ./line { Line, is_celsius_at }
-import ./load { LoadId, Report }
+import ./load { LoadId, Report, max_loads }
 import ./pace { Arrival, Pace, Supply }
 import ./planning { Choice, Site, Tip }
 import ./screening { Exclusion, is_first_reason, is_usable }

@@ -3,12 +3,14 @@ import json { Json }
 import ./cooling
 import ./load { Celsius }
 
+pub const max_tip_at_kg = 100_000
+
 pub type MetresPerMinute = Decimal(2)
 pub type Speed = MetresPerMinute where 0.01 <= it <= 100
 pub type KgPerMetre = Decimal(1)
 pub type Usage = KgPerMetre where 0.1 <= it <= 100_000
 pub type ReserveKg = Int where 1 <= it <= 100_000
-pub type TipAtKg = Int where 1 <= it <= 100_000
+pub type TipAtKg = Int where 1 <= it <= max_tip_at_kg
 pub type StaleSeconds = Int where 1 <= it <= 3600
 
 pub data Config {

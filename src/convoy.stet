@@ -1,11 +1,8 @@
 // What the server remembers, and how repeated and reordered reports change it.
 import ./config { Config }
 import ./hopper { Reading }
-import ./load { LoadId, Report }
+import ./load { LoadId, Report, max_loads }
 import ./screening
-
-// Advice that names this many loads still fits in one datagram.
-pub const max_loads = 500
 
 // Far more than a paver takes in a day.
 const max_tipped = 10_000

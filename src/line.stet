@@ -1,8 +1,7 @@
 // The usable loads as a plan sees them: when each truck is there, and how long its mix stays hot.
 import ./config { Config }
-import ./convoy { max_loads }
 import ./cooling
-import ./load { Celsius, Report }
+import ./load { Celsius, Report, max_loads }
 import ./screening { is_usable }
 import ./units { Second, horizon_s, is_ready_second, ready_second }
 

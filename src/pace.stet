@@ -1,8 +1,7 @@
 // Chooses a speed, given the mix that's on site and the loads that are on their way.
 import ./config { Config, MetresPerMinute, Speed }
-import ./convoy { max_loads }
-import ./load { LoadKg }
-import ./units { OnSiteKg, horizon_s, parts_per_kg, rate_at, seconds_to_lay }
+import ./load { LoadKg, max_loads }
+import ./units { OnSiteKg, horizon_s, max_supply_kg, parts_per_kg, rate_at, seconds_to_lay }
 
 pub type DueSeconds = Int where 1 <= it <= horizon_s
 
@@ -19,7 +18,7 @@ pub data Pace { outlook: Outlook, speed: Speed }
 // All the mix that gets here before this second. A load is no help until it has arrived.
 fn Supply.kg_before(self, second: Int) -> Int {
   claim result == @delivered(second)
-  claim 0 <= result <= 150_000_000
+  claim 0 <= result <= max_supply_kg
 
   @on_site_kg + @arrivals.sum(arrival => if arrival.due_s < second { Int(arrival.kg) } else { 0 })
 }

@@ -7,7 +7,7 @@ import ./line { Line, Truck, is_celsius_at }
 import ./load { Celsius, LoadId }
 import ./pace { Outlook, Pace, is_in_range }
 import ./turns { Paver, Turn, are_sound, has_turn, is_plan }
-import ./units { Second, parts_per_kg, rate_at, seconds_to_lay }
+import ./units { Second, max_convoy_kg, parts_per_kg, rate_at, seconds_to_lay }
 
 // All that the plans start from.
 pub data Site {
@@ -175,7 +175,7 @@ fn with_turns(config: Config, site: Site, speed: Speed) -> List<Bool> {
 
 fn waiting_kg(line: Line, gets_turn: [Bool]) -> Int {
   proved require gets_turn.size == line.by_urgency.size
-  claim 0 <= result <= 50_000_000
+  claim 0 <= result <= max_convoy_kg
   claim result
     == line.by_arrival.sum(truck => if truck.report.waiting and gets_turn.get(truck.rank) == true {
       Int(truck.report.kg)

@@ -1,15 +1,22 @@
 // Plans which truck tips when, at one steady speed.
-import ./config { TipAtKg }
+import ./config { TipAtKg, max_tip_at_kg }
 import ./hopper { HopperKg }
 import ./line { Line, Truck }
+import ./load { max_load_kg }
 import ./units { Rate, Second, horizon_s, parts_per_kg }
+
+// A plan's hopper is fullest just after the largest load tips at the highest level.
+const max_hopper_parts = (max_tip_at_kg + max_load_kg) * parts_per_kg
+
+// No turn comes after the horizon. At least one part is laid each second, so there's room by this.
+const max_plan_s = horizon_s + max_hopper_parts
 
 pub data Paver { hopper_kg: HopperKg, tip_at_kg: TipAtKg, rate: Rate }
 pub data Turn { rank: Size, second: Second }
 
 // How long it takes to pave the hopper down from this many parts, until it has room for a truck.
 fn Paver.seconds_until_room(self, parts: Int) -> Int {
-  proved require 0 <= parts <= 200_000 * parts_per_kg
+  proved require 0 <= parts <= max_hopper_parts
   claim 0 <= result <= parts and parts - @rate * result <= @tip_at_kg * parts_per_kg
   claim every wait in 0..result { parts - @rate * wait > @tip_at_kg * parts_per_kg }
 
@@ -39,7 +46,7 @@ pub fn plan(line: Line, paver: Paver) -> List<Turn> {
     // The turns so far are right, and none is possible before this second.
     invariant are_sound(turns, line)
     invariant turns.size + queued.count(mark => mark == 1) <= arrived
-    invariant 0 <= parts <= 200_000 * parts_per_kg and 0 <= tipped_s <= second <= 1 << 40
+    invariant 0 <= parts <= max_hopper_parts and 0 <= tipped_s <= second <= max_plan_s
     invariant parts == parts_after(turns, line, paver) and tipped_s == last_second(turns)
     invariant has_room(turns, line, paver, second)
     invariant every k in 0..turns.size { is_next(turns[k], turns[..k], line, paver) }
