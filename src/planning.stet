@@ -61,26 +61,49 @@ pub fn choose(config: Config, site: Site, limit: Speed) -> Choice {
   faster = best_between(config, site, limit, config.max_m_per_min)
   unlimited = if faster.beats(allowed) { faster } else { allowed }
   proof unbeaten_is_best(allowed, config, site, limit)
-  Choice { pace: allowed.pace, unlimited: unlimited.pace }
+  Choice { pace: allowed.pace(), unlimited: unlimited.pace() }
 }
 
-// What one speed's plan comes to. `merit` decides between speeds with the same outlook. It's the
-// speed if the reserve is kept, the seconds of mix if it runs dry, and the kilograms that are
-// tipped if no load is coming.
-data Trial { pace: Pace, merit: Int }
+// What a plan comes to: its outlook, with any figure that plans with that outlook are compared by.
+type Outcome =
+  | keeps_reserve
+  | below_reserve
+  | runs_dry(empty_in_s: Int)
+  | no_load_coming(tipped_kg: Int)
 
+data Trial { speed: Speed, outcome: Outcome }
+
+// Whether this is the better advice. Of two different speeds, one always beats the other.
 fn Trial.beats(self, other: Trial) -> Bool {
-  (standing(@pace.outlook), @merit) > (standing(other.pace.outlook), other.merit)
+  is_slower = @speed < other.speed
+  match (@outcome, other.outcome) {
+    (:keeps_reserve, :keeps_reserve) => @speed > other.speed
+    (:below_reserve, :below_reserve) => is_slower
+    (:runs_dry(seconds), :runs_dry(rival)) => seconds > rival or (seconds == rival and is_slower)
+    (:no_load_coming(kg), :no_load_coming(rival)) => kg > rival or (kg == rival and is_slower)
+    else => standing(@outcome) > standing(other.outcome)
+  }
 }
 
-// If no load is on its way, every speed has that outlook.
-table standing(outlook: Outlook) -> Int {
-  :keeps_reserve               => 2
-  :below_reserve               => 1
-  :runs_dry or :no_load_coming => 0
+// If no load is on its way, every speed has that outcome, so its standing decides nothing.
+table standing(outcome: Outcome) -> Int {
+  :keeps_reserve     => 3
+  :below_reserve     => 2
+  :runs_dry(_)       => 1
+  :no_load_coming(_) => 0
 }
 
-// The slowest of the speeds that no other beats.
+fn Trial.pace(self) -> Pace {
+  outlook: Outlook = match @outcome {
+    :keeps_reserve => :keeps_reserve
+    :below_reserve => :below_reserve
+    :runs_dry(_) => :runs_dry
+    :no_load_coming(_) => :no_load_coming
+  }
+
+  Pace { outlook, speed: @speed }
+}
+
 fn best_between(config: Config, site: Site, low: Speed, high: Speed) -> Trial {
   proved require low <= high
   claim is_best_between(result, config, site, low.units, high.units)
@@ -91,24 +114,24 @@ fn best_between(config: Config, site: Site, low: Speed, high: Speed) -> Trial {
     invariant is_best_between(best, config, site, hundredths, high.units)
 
     // No slower speed could beat it.
-    if best.pace.outlook is :keeps_reserve { break }
+    if best.outcome is :keeps_reserve { break }
 
     slower = trial_at(config, site, MetresPerMinute.units(hundredths))
-    if not best.beats(slower) { best = slower }
+    if slower.beats(best) { best = slower }
   }
 
   best
 }
 
 fn trial_at(config: Config, site: Site, speed: Speed) -> Trial {
-  claim result.pace.speed == speed and is_true_trial(result, config, site)
+  claim result.speed == speed and is_true_trial(result, config, site)
   claim never panics
   claim terminates
 
   gets_turn = with_turns(config, site, speed)
   waiting = waiting_kg(site.line, gets_turn)
   if site.line.by_arrival.all(truck => truck.report.waiting) {
-    return Trial { pace: Pace { outlook: :no_load_coming, speed }, merit: waiting }
+    return Trial { speed, outcome: :no_load_coming(waiting) }
   }
 
   // The mix on site is lowest just before a load arrives.
@@ -146,7 +169,7 @@ fn trial_at(config: Config, site: Site, speed: Speed) -> Trial {
     parts_left = kg * parts_per_kg - rate * truck.ready_s
     if parts_left <= 0 {
       proof runs_out(config, site, speed, kg, reached_s, truck.ready_s)
-      return Trial { pace: Pace { outlook: :runs_dry, speed }, merit: seconds_to_lay(kg, rate) }
+      return Trial { speed, outcome: :runs_dry(seconds_to_lay(kg, rate)) }
     }
 
     if parts_left < config.reserve_kg * parts_per_kg { is_short = true }
@@ -154,11 +177,9 @@ fn trial_at(config: Config, site: Site, speed: Speed) -> Trial {
     spec reached_s = Int(truck.ready_s)
   }
 
-  if is_short {
-    return Trial { pace: Pace { outlook: :below_reserve, speed }, merit: 0 }
-  }
+  if is_short { return Trial { speed, outcome: :below_reserve } }
 
-  Trial { pace: Pace { outlook: :keeps_reserve, speed }, merit: speed.units }
+  Trial { speed, outcome: :keeps_reserve }
 }
 
 // Whether each truck gets a turn, by its rank.
@@ -220,7 +241,7 @@ proof fn runs_out(config: Config, site: Site, speed: Speed, kg: Int, from_s: Int
 // Going by outlook and then by merit picks the speed that the rules ask for.
 proof fn unbeaten_is_best(best: Trial, config: Config, site: Site, top: Speed) {
   require is_best_between(best, config, site, config.min_m_per_min.units, top.units)
-  claim is_best_up_to(best.pace, config, site, top)
+  claim is_best_up_to(best.pace(), config, site, top)
 }
 
 // The rest of this file defines the claims' terms.
@@ -236,27 +257,22 @@ pub spec fn is_best_up_to(pace: Pace, config: Config, site: Site, top: Speed) ->
     }
 }
 
-// No speed whose units are in this range beats the trial, and it beats all that are slower.
+// The trial beats every other speed whose units are in this range.
 spec fn is_best_between(best: Trial, config: Config, site: Site, low: Int, high: Int) -> Bool {
-  low <= best.pace.speed.units <= high
-    and is_true_trial(best, config, site)
-    and every other: Speed {
-      if low <= other.units <= high {
-        rival = trial_at(config, site, other)
-        not rival.beats(best) and (other >= best.pace.speed or best.beats(rival))
-      }
+  low <= best.speed.units <= high and is_true_trial(best, config, site) and every other: Speed {
+    if low <= other.units <= high and other != best.speed {
+      best.beats(trial_at(config, site, other))
     }
+  }
 }
 
 spec fn is_true_trial(trial: Trial, config: Config, site: Site) -> Bool {
-  speed = trial.pace.speed
-  (trial.pace.outlook is :no_load_coming) == not is_load_coming(site) and match trial.pace.outlook {
-    :keeps_reserve => keeps_reserve(config, site, speed) and trial.merit == speed.units
-    :below_reserve => not keeps_reserve(config, site, speed)
-      and not empties(config, site, speed)
-      and trial.merit == 0
-    :runs_dry => empties(config, site, speed) and lasts_for(trial.merit, config, site, speed)
-    :no_load_coming => trial.merit == tipped_kg(config, site, speed)
+  speed = trial.speed
+  (trial.outcome is :no_load_coming(_)) == not is_load_coming(site) and match trial.outcome {
+    :keeps_reserve => keeps_reserve(config, site, speed)
+    :below_reserve => not keeps_reserve(config, site, speed) and not empties(config, site, speed)
+    :runs_dry(seconds) => empties(config, site, speed) and lasts_for(seconds, config, site, speed)
+    :no_load_coming(kg) => kg == tipped_kg(config, site, speed)
   }
 }
 
