@@ -1,5 +1,7 @@
 // Chooses a speed by planning the queue at each one. A slower speed can lose a load that a faster
 // one tips in time, so no speed's outlook can be told from another's.
+part proofs/planning
+
 import json { Json }
 import ./config { Config, MetresPerMinute, Speed, TipAtKg }
 import ./hopper { HopperKg }
@@ -7,7 +9,7 @@ import ./line { Line, Truck, is_celsius_at }
 import ./load { Celsius, LoadId }
 import ./pace { Outlook, Pace, is_in_range }
 import ./turns { Paver, Turn, are_sound, has_turn, is_plan }
-import ./units { Second, max_convoy_kg, parts_per_kg, rate_at, seconds_to_lay }
+import ./units { OnSiteKg, Second, max_convoy_kg, parts_per_kg, rate_at, seconds_to_lay }
 
 // All that the plans start from.
 pub data Site {
@@ -128,29 +130,37 @@ fn trial_at(config: Config, site: Site, speed: Speed) -> Trial {
   claim never panics
   claim terminates
 
-  gets_turn = with_turns(config, site, speed)
+  gets_turn = turn_flags(config, site, speed)
   waiting = waiting_kg(site.line, gets_turn)
   if site.line.by_arrival.all(truck => truck.report.waiting) {
     return Trial { speed, outcome: :no_load_coming(waiting) }
   }
 
-  // The mix on site is lowest just before a load arrives.
-  rate = rate_at(config, speed)
-  var kg = max(site.hopper_kg + waiting - site.allowance_kg, 0), is_short = false
+  on_site_kg = max(site.hopper_kg + waiting - site.allowance_kg, 0)
+  Trial { speed, outcome: outcome_of_arrivals(config, site, speed, gets_turn, on_site_kg) }
+}
+
+// The mix on site is lowest just before a load arrives, so this looks at each arrival in order.
+fn outcome_of_arrivals(
+  config: Config,
+  site: Site,
+  speed: Speed,
+  gets_turn: [Bool],
+  on_site_kg: OnSiteKg,
+) -> Outcome {
   spec planned = site.turns_at(config, speed)
   spec trucks = site.line.by_arrival
-  spec start = kg
-  spec var reached_s = -1
-  prove start == site.on_site_kg(planned)
+  proved require is_load_coming(site) and on_site_kg == site.on_site_kg(planned)
+  proved require are_flags_of(gets_turn, planned, site.line)
+  claim is_true_trial(Trial { speed, outcome: result }, config, site)
+  claim never panics
+  claim terminates
+
+  rate = rate_at(config, speed)
+  var kg = Int(on_site_kg), is_short = false
   for at, truck in site.line.by_arrival {
-    invariant kg == start + trucks[..at].sum(done => coming_kg(done, planned))
-
-    // There's mix on site at every second until the latest arrival so far.
-    invariant every done in trucks[..at] { done.report.waiting or done.ready_s <= reached_s }
-    invariant reached_s == -1
-      or any done in trucks[..at] { not done.report.waiting and done.ready_s == reached_s }
-    invariant every second in 0..reached_s + 1 { level(config, site, speed, second) > 0 }
-
+    invariant kg == on_site_kg + trucks[..at].sum(done => coming_kg(done, planned))
+    invariant lasts_until(trucks[..at], config, site, speed)
     invariant is_short == any done in trucks[..at] {
       not done.report.waiting
         and level(config, site, speed, done.ready_s) < config.reserve_kg * parts_per_kg
@@ -158,36 +168,24 @@ fn trial_at(config: Config, site: Site, speed: Speed) -> Trial {
 
     if truck.report.waiting { continue }
 
-    proof delivered_before(site, planned, at, truck.ready_s)
-    prove every second in reached_s + 1..truck.ready_s + 1 {
-      site.delivered(planned, second) == kg
-    } by {
-      delivered_before(site, planned, at, second)
-    }
-
     // Of loads that arrive together, the first sets the level, so they don't cover for each other.
+    proof delivered_before(site, planned, at, truck.ready_s)
     parts_left = kg * parts_per_kg - rate * truck.ready_s
     if parts_left <= 0 {
-      proof runs_out(config, site, speed, kg, reached_s, truck.ready_s)
-      return Trial { speed, outcome: :runs_dry(seconds_to_lay(kg, rate)) }
+      proof runs_out(config, site, speed, at, kg)
+      return :runs_dry(seconds_to_lay(kg, rate))
     }
 
     if parts_left < config.reserve_kg * parts_per_kg { is_short = true }
     if gets_turn[truck.rank] { kg += truck.report.kg }
-    spec reached_s = Int(truck.ready_s)
   }
 
-  if is_short { return Trial { speed, outcome: :below_reserve } }
-
-  Trial { speed, outcome: :keeps_reserve }
+  if is_short { :below_reserve } else { :keeps_reserve }
 }
 
 // Whether each truck gets a turn, by its rank.
-fn with_turns(config: Config, site: Site, speed: Speed) -> List<Bool> {
-  claim result.size == site.line.by_urgency.size
-  claim every truck in site.line.by_arrival {
-    result[truck.rank] == has_turn(truck, site.turns_at(config, speed))
-  }
+fn turn_flags(config: Config, site: Site, speed: Speed) -> List<Bool> {
+  claim are_flags_of(result, site.turns_at(config, speed), site.line)
 
   var gets_turn = List.filled(site.line.by_urgency.size, false)
   for turn in site.turns_at(config, speed) { gets_turn[turn.rank] = true }
@@ -209,39 +207,6 @@ fn waiting_kg(line: Line, gets_turn: [Bool]) -> Int {
   } else {
     0
   })
-}
-
-// The trucks ahead of this one are those that arrive before it, and perhaps some that come with it.
-proof fn delivered_before(site: Site, planned: [Turn], at: Int, second: Int) {
-  require 0 <= at < site.line.by_arrival.size and second <= site.line.by_arrival[at].ready_s
-
-  spec trucks = site.line.by_arrival
-  spec ahead = site.on_site_kg(planned) + trucks[..at].sum(truck => coming_kg(truck, planned))
-  claim site.delivered(planned, second) <= ahead
-  claim site.delivered(planned, second) == ahead
-    or any truck in trucks[..at] { not truck.report.waiting and truck.ready_s >= second }
-
-  prove trucks == trucks[..at] + trucks[at..]
-}
-
-// If no load comes between these seconds, and the mix doesn't bridge them, it's the last there is.
-proof fn runs_out(config: Config, site: Site, speed: Speed, kg: Int, from_s: Int, to_s: Int) {
-  spec planned = site.turns_at(config, speed)
-  spec rate = speed.units * config.kg_per_m.units
-
-  require -1 <= from_s < to_s and kg >= 0 and kg * parts_per_kg <= rate * to_s
-  require every second in 0..from_s + 1 { level(config, site, speed, second) > 0 }
-  require every second in from_s + 1..to_s + 1 { site.delivered(planned, second) == kg }
-
-  claim lasts_for(kg * parts_per_kg / rate, config, site, speed)
-
-  prove site.delivered(planned, from_s) <= site.delivered(planned, to_s)
-}
-
-// Going by outlook and then by merit picks the speed that the rules ask for.
-proof fn unbeaten_is_best(best: Trial, config: Config, site: Site, top: Speed) {
-  require is_best_between(best, config, site, config.min_m_per_min.units, top.units)
-  claim is_best_up_to(best.pace(), config, site, top)
 }
 
 // The rest of this file defines the claims' terms.
@@ -323,6 +288,11 @@ pub spec fn is_queue_at(
   }
 }
 
+spec fn are_flags_of(gets_turn: [Bool], planned: [Turn], line: Line) -> Bool {
+  gets_turn.size == line.by_urgency.size
+    and every truck in line.by_arrival { gets_turn[truck.rank] == has_turn(truck, planned) }
+}
+
 spec fn is_load_coming(site: Site) -> Bool {
   any truck in site.line.by_arrival { not truck.report.waiting }
 }
@@ -343,6 +313,14 @@ spec fn keeps_reserve(config: Config, site: Site, speed: Speed) -> Bool {
 spec fn empties(config: Config, site: Site, speed: Speed) -> Bool {
   any truck in site.line.by_arrival {
     not truck.report.waiting and level(config, site, speed, truck.ready_s) <= 0
+  }
+}
+
+// There's mix on site at every second until these trucks have arrived.
+spec fn lasts_until(trucks: [Truck], config: Config, site: Site, speed: Speed) -> Bool {
+  every truck in trucks {
+    truck.report.waiting
+      or every second in 0..truck.ready_s + 1 { level(config, site, speed, second) > 0 }
   }
 }
 
