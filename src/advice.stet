@@ -6,8 +6,8 @@ import ./convoy { Convoy }
 import ./hopper { Reading }
 import ./line { Line, is_celsius_at }
 import ./load { LoadId, Report, max_loads }
-import ./pace { Arrival, Pace, Supply }
-import ./planning { Choice, Site, Tip }
+import ./pace { Arrival, Choice, Pace, Supply }
+import ./planning { Site, Tip }
 import ./screening { Exclusion, is_first_reason, is_usable }
 import ./turns { Turn, has_turn }
 import ./units { OnSiteKg, Second, is_ready_second, parts_per_kg, rate_at, ready_second }
@@ -15,8 +15,7 @@ import ./units { OnSiteKg, Second, is_ready_second, parts_per_kg, rate_at, ready
 pub data Excluded { load: LoadId, reason: Exclusion }
 
 pub data Advice {
-  pace: Pace,
-  unlimited: Pace,  // what the pace would be if the reading had no limit
+  choice: Choice,
   empty_in_s: Int,
   on_site_kg: OnSiteKg,
   counted: List<Report>,
@@ -24,8 +23,6 @@ pub data Advice {
   queue: List<Tip>?,           // none unless the config has `tip_at_kg`
   soonest_tip_s: Int? = none,  // none unless a delayed reading puts it before the first turn
 }
-
-pub fn Advice.is_held_down(self) -> Bool { @pace.speed < @unlimited.speed }
 
 // The overdue load that was due last, which is the likeliest to have just arrived.
 pub fn Advice.last_overdue(self, convoy: Convoy) -> Report? {
@@ -56,7 +53,7 @@ pub fn advise(config: Config, convoy: Convoy, reading: Reading, now: Moment) -> 
   // The crew is never told to go faster than they've said they can, unless nothing slower is in
   // range.
   claim if reading.limit is some(limit) {
-    result.pace.speed <= limit or result.pace.speed == config.min_m_per_min
+    result.choice.pace.speed <= limit or result.choice.pace.speed == config.min_m_per_min
   }
 
   // Whatever times a truck gives, its load is on site only if its newest report says so.
@@ -82,13 +79,10 @@ pub fn advise(config: Config, convoy: Convoy, reading: Reading, now: Moment) -> 
   }
 
   supply = supply_from(config, reading, usable, now)
-  unlimited = pace.choose(config, supply)
-
-  // With no queue to cool in, going slower only leaves more mix, so the outlook stands.
-  chosen = Pace { ..unlimited, speed: min(unlimited.speed, reading.fastest_allowed(config)) }
-  empty_in_s = pace.seconds_until_empty(config, supply, chosen.speed)
+  choice = pace.choose(config, supply, reading.fastest_allowed(config))
+  empty_in_s = pace.seconds_until_empty(config, supply, choice.pace.speed)
   on_site_kg = supply.on_site_kg
-  Advice { pace: chosen, unlimited, empty_in_s, on_site_kg, counted: usable, excluded, queue: none }
+  Advice { choice, empty_in_s, on_site_kg, counted: usable, excluded, queue: none }
 }
 
 // Only the loads that get a turn at the advised speed count.
@@ -107,7 +101,7 @@ fn plan_queue(
   proved require config.tip_at_kg == tip_at_kg
   claim splits(result, usable, unusable)
   claim is_planned(result, config, usable, reading, now)
-  claim heeds_limit(result, config, reading)
+  claim heeds_limit(result.choice, config, reading)
   claim tells_soonest_tip(result, config, reading, now)
   claim any supply: Supply {
     is_supply_of(supply, config, reading, result.counted, now)
@@ -123,9 +117,8 @@ fn plan_queue(
     allowance_kg: reading.kg_laid_since(config, now),
   }
 
-  Choice { pace: chosen, unlimited } =
-    planning.choose(config, site, reading.fastest_allowed(config))
-  queue = planning.queue_at(config, site, chosen.speed, now)
+  choice = planning.choose(config, site, reading.fastest_allowed(config))
+  queue = planning.queue_at(config, site, choice.pace.speed, now)
   counted = usable.filter(report => is_in(queue, report))
   cooled = usable
     .filter(report => not is_in(queue, report))
@@ -133,18 +126,17 @@ fn plan_queue(
 
   supply = supply_from(config, reading, counted, now)
   prove is_site_of(site, config, usable, reading, now)
-  proof queue_has_counted_loads(queue, config, site, chosen.speed, usable, now)
-  proof counted_loads_meet_outlook(chosen, queue, supply, config, site, usable, reading, now)
-  empty_in_s = pace.seconds_until_empty(config, supply, chosen.speed)
+  proof queue_has_counted_loads(queue, config, site, choice.pace.speed, usable, now)
+  proof counted_loads_meet_outlook(choice.pace, queue, supply, config, site, usable, reading, now)
+  empty_in_s = pace.seconds_until_empty(config, supply, choice.pace.speed)
   proof counted_loads_last_as_planned(
-    empty_in_s, queue, supply, config, site, chosen.speed, usable, reading, now,
+    empty_in_s, queue, supply, config, site, choice.pace.speed, usable, reading, now,
   )
   on_site_kg = supply.on_site_kg
-  soonest_s = soonest_tip(config, tip_at_kg, reading, counted, chosen.speed, now)
+  soonest_s = soonest_tip(config, tip_at_kg, reading, counted, choice.pace.speed, now)
   is_early = soonest_s is some(second) and queue.first() is some(next) and second < next.tip_in_s
   Advice {
-    pace: chosen,
-    unlimited,
+    choice,
     empty_in_s,
     on_site_kg,
     counted,
@@ -246,7 +238,7 @@ pub proof fn is_never_told_too_late(
   require given.queue?.first() is some(next) and second < (given.soonest_tip_s else next.tip_in_s)
 
   spec paved = config.max_m_per_min.units * (now.micros() - reading.at.micros())
-    + given.pace.speed.units * second * 1_000_000
+    + given.choice.pace.speed.units * second * 1_000_000
   claim if config.tip_at_kg is some(tip_at_kg) and is_truck_there(given.counted, now, second) {
     reading.kg * specks_per_kg - paved * config.kg_per_m.units > tip_at_kg * specks_per_kg
   }
@@ -263,7 +255,7 @@ proof fn schedule_is_cautious(
 ) {
   require every report in given.counted { is_usable(config, report, now) }
   require is_supply_of(supply, config, reading, given.counted, now)
-  require pace.is_met(given.pace, config, supply)
+  require pace.is_met(given.choice.pace, config, supply)
   require is_awaiting_load(given, now, later)
   claim is_as_promised(given, config, reading, now, later)
 
@@ -271,15 +263,15 @@ proof fn schedule_is_cautious(
   spec second = ahead.ceil_div(1_000_000)
   spec coming = given.counted.filter(report => not report.waiting)
   spec laid = reading.kg_laid_since(config, now)
-  spec rate = given.pace.speed.units * config.kg_per_m.units
-  pace.holds_at_every_second(config, supply, given.pace, second)
-  pace.holds_at_every_second(config, supply, given.pace, 0)
+  spec rate = given.choice.pace.speed.units * config.kg_per_m.units
+  pace.holds_at_every_second(config, supply, given.choice.pace, second)
+  pace.holds_at_every_second(config, supply, given.choice.pace, 0)
 
   // A load that's scheduled before this second has really come before this moment.
   prove supply.delivered(second)
     <= supply.on_site_kg
       + coming.sum(report => if report.arrival < later { Int(report.kg) } else { 0 })
-  if given.pace.outlook is not :runs_dry {
+  if given.choice.pace.outlook is not :runs_dry {
     // There's mix on site, so all of the allowance for the reading's age was taken off.
     prove supply.on_site_kg > 0
     prove supply.on_site_kg + laid == reading.kg + waiting_kg(given.counted)
@@ -303,9 +295,9 @@ pub spec fn is_right(
   now: Moment,
 ) -> Bool {
   accounts_for_loads(given.counted, given.excluded, config, convoy, now)
-    and heeds_limit(given, config, reading)
+    and heeds_limit(given.choice, config, reading)
     and (if config.tip_at_kg is none {
-      given.queue is none
+      given.queue is none and is_only_slowed(given.choice, config, reading)
     } else {
       is_planned(given, config, usable_loads(config, convoy, now), reading, now)
     })
@@ -315,18 +307,18 @@ pub spec fn is_right(
     }
 }
 
-// A limit only changes a pace that's faster than it. `is_planned` says just how, if there's a
-// queue.
-spec fn heeds_limit(given: Advice, config: Config, reading: Reading) -> Bool {
-  sent = reading.limit else return given.pace == given.unlimited
+// A limit only changes a pace that's faster than it.
+spec fn heeds_limit(choice: Choice, config: Config, reading: Reading) -> Bool {
+  choice.pace == choice.unlimited
+    or (reading.limit is some(sent) and choice.unlimited.speed > max(sent, config.min_m_per_min))
+}
+
+// With no queue, a pace that's faster than the limit comes down to it, and keeps its outlook.
+spec fn is_only_slowed(choice: Choice, config: Config, reading: Reading) -> Bool {
+  sent = reading.limit else return true
   limit = max(sent, config.min_m_per_min)
-  if given.unlimited.speed <= limit {
-    given.pace == given.unlimited
-  } else if config.tip_at_kg is none {
-    given.pace.outlook == given.unlimited.outlook and given.pace.speed == limit
-  } else {
-    config.min_m_per_min <= given.pace.speed <= limit
-  }
+  choice.unlimited.speed <= limit
+    or (choice.pace.outlook == choice.unlimited.outlook and choice.pace.speed == limit)
 }
 
 // Every load is in one list, once. It's counted by its newest report if that's usable, and is
@@ -363,9 +355,9 @@ spec fn accounts_for_loads(
 }
 
 spec fn follows_from(given: Advice, config: Config, supply: Supply) -> Bool {
-  (config.tip_at_kg is not none or pace.is_right(given.unlimited, config, supply))
-    and pace.is_met(given.pace, config, supply)
-    and pace.lasts_for(given.empty_in_s, config, supply, given.pace.speed)
+  (config.tip_at_kg is not none or pace.is_right(given.choice.unlimited, config, supply))
+    and pace.is_met(given.choice.pace, config, supply)
+    and pace.lasts_for(given.empty_in_s, config, supply, given.choice.pace.speed)
     and given.on_site_kg == supply.on_site_kg
 }
 
@@ -385,10 +377,10 @@ spec fn is_planned(
     and gives_each_a_turn(queue, given.counted, config, now)
     and any site: Site {
       is_site_of(site, config, usable, reading, now)
-        and planning.is_best_up_to(given.pace, config, site, reading.fastest_allowed(config))
-        and planning.is_best_up_to(given.unlimited, config, site, config.max_m_per_min)
-        and planning.is_queue_at(queue, config, site, given.pace.speed, now)
-        and planning.lasts_for(given.empty_in_s, config, site, given.pace.speed)
+        and planning.is_best_up_to(given.choice.pace, config, site, reading.fastest_allowed(config))
+        and planning.is_best_up_to(given.choice.unlimited, config, site, config.max_m_per_min)
+        and planning.is_queue_at(queue, config, site, given.choice.pace.speed, now)
+        and planning.lasts_for(given.empty_in_s, config, site, given.choice.pace.speed)
     }
 }
 
@@ -430,7 +422,7 @@ spec fn tells_soonest_tip(given: Advice, config: Config, reading: Reading, now: 
 
   (if given.soonest_tip_s is some(soonest) { 0 <= soonest < next.tip_in_s })
     and every second in 0..next.tip_in_s {
-      may_have_to_tip(second, config, reading, given.counted, given.pace.speed, now)
+      may_have_to_tip(second, config, reading, given.counted, given.choice.pace.speed, now)
         == (given.soonest_tip_s is some(soonest) and soonest <= second)
     }
 }
@@ -510,7 +502,7 @@ spec fn is_as_promised(
   later: Moment,
 ) -> Bool {
   left = mix_left(given, config, reading, now, later)
-  match given.pace.outlook {
+  match given.choice.pace.outlook {
     :keeps_reserve => left >= config.reserve_kg * specks_per_kg
     :below_reserve => left > 0
     :runs_dry => true
@@ -529,7 +521,7 @@ spec fn mix_left(
   later: Moment,
 ) -> Int {
   paved = config.max_m_per_min.units * max(now.micros() - reading.at.micros(), 0)
-    + given.pace.speed.units * (later.micros() - now.micros())
+    + given.choice.pace.speed.units * (later.micros() - now.micros())
   (reading.kg + arrived_kg(given.counted, now, later)) * specks_per_kg
     - paved * config.kg_per_m.units
 }

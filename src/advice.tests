@@ -11,14 +11,14 @@ fn advice_for(reports: [Report], reading: Reading = Reading { at: noon, kg: 10_0
 test "stale and cold loads are named, and don't raise the speed" {
   early = Report { ..samples.report("early"), arrival: noon + 5m }
   good = samples.report("good")
-  expect advice_for([early, good]).pace.speed == 4
+  expect advice_for([early, good]).choice.pace.speed == 4
 
   advice = advice_for([
     Report { ..early, load: "old", at: noon - 3m },
     Report { ..early, load: "cold", celsius: 133 },
     good,
   ])
-  expect advice.pace.speed == 2
+  expect advice.choice.pace.speed == 2
   expect advice.counted == [good]
   expect advice.excluded
     == [Excluded { load: "old", reason: :stale }, Excluded { load: "cold", reason: :too_cold }]
@@ -27,14 +27,14 @@ test "stale and cold loads are named, and don't raise the speed" {
 test "a waiting truck is as good as mix in the hopper" {
   waiting = Report { ..samples.report("here"), arrival: noon, waiting: true }
   advice = advice_for([waiting, samples.report("next")], Reading { at: noon, kg: 1000 })
-  expect advice.pace == Pace { outlook: :keeps_reserve, speed: 4.75 }
+  expect advice.choice.pace == Pace { outlook: :keeps_reserve, speed: 4.75 }
 
   alone = advice_for([waiting])
-  expect alone.pace.outlook == :no_load_coming and alone.empty_in_s == 4500
+  expect alone.choice.pace.outlook == :no_load_coming and alone.empty_in_s == 4500
 }
 
 test "an arrival is rounded up to a whole second" {
-  expect advice_for([Report { ..samples.report("A"), arrival: noon + 10m + 1us }]).pace.speed
+  expect advice_for([Report { ..samples.report("A"), arrival: noon + 10m + 1us }]).choice.pace.speed
     == 1.99
 }
 
@@ -53,7 +53,7 @@ test "what the hopper couldn't have supplied since its reading comes off the wai
 test "loads of the same weight each keep their own arrival time" {
   early = Report { ..samples.report("early"), arrival: noon + 5m }
   late = Report { ..samples.report("late"), celsius: 160, arrival: noon + 40m }
-  expect advice_for(each([early, late], [late, early])).pace.speed == 1.75
+  expect advice_for(each([early, late], [late, early])).choice.pace.speed == 1.75
 }
 
 // Up to 12 loads, of which a third or so are waiting, and many are close to the minimum.
@@ -84,12 +84,12 @@ test "a crew that tips by the queue doesn't run dry unwarned" (
   convoy = drawn_convoy(trucks)
   advice = advise(Config { ..job(), tip_at_kg }, convoy, reading, noon)
   queue = advice.queue else panic("the queue is planned")
-  if advice.pace.outlook is :runs_dry | :no_load_coming { return }
+  if advice.choice.pace.outlook is :runs_dry | :no_load_coming { return }
 
   // A fifteenth of a kilogram is laid each second at 1 cm a minute. A turn waits for a whole
   // second, so the hopper may be under the reserve by what's laid in one.
-  rate = advice.pace.speed.units
-  floor = if advice.pace.outlook is :keeps_reserve { 2000 * 15 - rate } else { 0 }
+  rate = advice.choice.pace.speed.units
+  floor = if advice.choice.pace.outlook is :keeps_reserve { 2000 * 15 - rate } else { 0 }
   var level = reading.kg * 15, second = 0
   while advice.counted.any(report => not report.waiting and report.arrival > noon + 1s * second) {
     for tip in queue.filter(tip => tip.tip_in_s == second) {
@@ -115,7 +115,8 @@ test "a limit gives the advice of a job whose range ends there" (
   convoy = drawn_convoy(trucks)
   limited = advise(config, convoy, Reading { ..reading, limit }, noon)
   narrowed = advise(Config { ..config, max_m_per_min: limit }, convoy, reading, noon)
-  expect limited == Advice { ..narrowed, unlimited: advise(config, convoy, reading, noon).pace }
+  unlimited = advise(config, convoy, reading, noon).choice.pace
+  expect limited == Advice { ..narrowed, choice: Choice { ..narrowed.choice, unlimited } }
 }
 
 test "with runs_dry, no allowed speed makes the mix last longer, and no slower one as long" (
@@ -131,12 +132,13 @@ test "with runs_dry, no allowed speed makes the mix last longer, and no slower o
   top_cm = 300 + 2 * Int(limit_cm)
   reading = Reading { at: noon, kg: 1000 * Int(hopper_tonnes % 32) }
   given = advise(config, convoy, Reading { ..reading, limit: MetresPerMinute.units(top_cm) }, noon)
-  if given.pace.outlook is not :runs_dry { return }
+  if given.choice.pace.outlook is not :runs_dry { return }
 
   for cm in 300..=top_cm {
     speed = MetresPerMinute.units(cm)
     only = Config { ..config, min_m_per_min: speed, max_m_per_min: speed }
     seconds = advise(only, convoy, reading, noon).empty_in_s
-    expect seconds < given.empty_in_s or (seconds == given.empty_in_s and speed >= given.pace.speed)
+    expect seconds < given.empty_in_s
+      or (seconds == given.empty_in_s and speed >= given.choice.pace.speed)
   }
 }

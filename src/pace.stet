@@ -1,4 +1,5 @@
-// Chooses a speed, given the mix that's on site and the loads that are on their way.
+// Works out how long a supply of mix lasts, and chooses a speed for a job without `tip_at_kg`. With
+// it, planning.stet chooses the speed.
 import ./config { Config, MetresPerMinute, Speed }
 import ./load { LoadKg, max_loads }
 import ./units { OnSiteKg, horizon_s, max_supply_kg, parts_per_kg, rate_at, seconds_to_lay }
@@ -15,6 +16,11 @@ pub data Supply {
 pub type Outlook = keeps_reserve | below_reserve | runs_dry | no_load_coming
 pub data Pace { outlook: Outlook, speed: Speed }
 
+// The best pace that the limit allows, and what it would be with no limit.
+pub data Choice { pace: Pace, unlimited: Pace }
+
+pub fn Choice.is_held_down(self) -> Bool { @pace.speed < @unlimited.speed }
+
 // All the mix that gets here before this second. A load is no help until it has arrived.
 fn Supply.kg_before(self, second: Int) -> Int {
   claim result == @delivered(second)
@@ -23,7 +29,16 @@ fn Supply.kg_before(self, second: Int) -> Int {
   @on_site_kg + @arrivals.sum(arrival => if arrival.due_s < second { Int(arrival.kg) } else { 0 })
 }
 
-pub fn choose(config: Config, supply: Supply) -> Pace {
+pub fn choose(config: Config, supply: Supply, limit: Speed) -> Choice {
+  proved require is_in_range(config, limit)
+  claim is_right(result.unlimited, config, supply) and is_met(result.pace, config, supply)
+
+  // With no queue to cool in, going slower only leaves more mix, so the outlook stands.
+  unlimited = unlimited_pace(config, supply)
+  Choice { pace: Pace { ..unlimited, speed: min(unlimited.speed, limit) }, unlimited }
+}
+
+fn unlimited_pace(config: Config, supply: Supply) -> Pace {
   claim is_right(result, config, supply)
 
   slowest = config.min_m_per_min

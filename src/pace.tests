@@ -3,7 +3,7 @@ import ./samples { job }
 fn truck(due_s: DueSeconds) -> Arrival { Arrival { due_s, kg: 20_000 } }
 
 fn chosen(on_site_kg: OnSiteKg, arrivals: [Arrival]) -> (Outlook, Speed) {
-  pace = choose(job(), Supply { on_site_kg, arrivals })
+  pace = unlimited_pace(job(), Supply { on_site_kg, arrivals })
   (pace.outlook, pace.speed)
 }
 
@@ -83,7 +83,7 @@ test "the pace agrees with paving second by second" (on_site_kg: u8, loads: [(u8
   arrivals = loads.first_items(max_loads)
     .map(((due, kg)) => Arrival { due_s: 1 + due % 32, kg: 1 + Int(kg) })
   supply = Supply { on_site_kg, arrivals }
-  pace = choose(config, supply)
+  pace = unlimited_pace(config, supply)
   run = pave(supply, pace.speed.units)
   expect seconds_until_empty(config, supply, pace.speed) == run.seconds_until_empty
   match pace.outlook {

@@ -1,5 +1,5 @@
-// Chooses a speed by planning the queue at each one. A slower speed can lose a load that a faster
-// one tips in time, so no speed's outlook can be told from another's.
+// Chooses a speed for a job with `tip_at_kg`, by planning the queue at each one. A slower speed can
+// lose a load that a faster one tips in time, so no speed's outlook can be told from another's.
 part proofs/planning
 
 import json { Json }
@@ -7,7 +7,7 @@ import ./config { Config, MetresPerMinute, Speed, TipAtKg }
 import ./hopper { HopperKg }
 import ./line { Line, Truck, is_celsius_at }
 import ./load { Celsius, LoadId }
-import ./pace { Outlook, Pace, is_in_range }
+import ./pace { Choice, Outlook, Pace, is_in_range }
 import ./turns { Paver, Turn, are_sound, has_turn, is_plan }
 import ./units { OnSiteKg, Second, max_convoy_kg, parts_per_kg, rate_at, seconds_to_lay }
 
@@ -48,9 +48,6 @@ pub fn queue_at(config: Config, site: Site, speed: Speed, now: Moment) -> List<T
     Tip { load: report.load, tip_in_s: turn.second, celsius }
   })
 }
-
-// The best pace that the limit allows, and what it would be with no limit.
-pub data Choice { pace: Pace, unlimited: Pace }
 
 // The speeds on each side of the limit are searched once, so a limit takes no more plans.
 pub fn choose(config: Config, site: Site, limit: Speed) -> Choice {

@@ -5,7 +5,7 @@ import ./config { Config, MetresPerMinute, Speed }
 import ./convoy { Convoy, Receipt, Refusal, has_noted_hopper, has_noted_load }
 import ./hopper { HopperKg, Reading }
 import ./load { LoadId, Report }
-import ./pace { Outlook }
+import ./pace { Choice, Outlook }
 import ./planning { Tip }
 import ./screening
 import ./units { OnSiteKg }
@@ -126,10 +126,10 @@ fn advice_reply(
 ) -> AdviceReply {
   AdviceReply {
     at: now,
-    status: given.pace.outlook,
-    m_per_min: given.pace.speed,
+    status: given.choice.pace.outlook,
+    m_per_min: given.choice.pace.speed,
     message: pace_message(config, given)
-      + limit_message(config, reading, given)
+      + limit_message(config, reading, given.choice)
       + queue_message(given)
       + overdue_message(convoy, given),
     empty_in_s: given.empty_in_s,
@@ -141,12 +141,12 @@ fn advice_reply(
 }
 
 fn pace_message(config: Config, given: Advice) -> Text {
-  speed = "{given.pace.speed} m/min"
-  is_slowest = given.pace.speed == config.min_m_per_min
+  speed = "{given.choice.pace.speed} m/min"
+  is_slowest = given.choice.pace.speed == config.min_m_per_min
   at_speed = if is_slowest { "Even at the slowest speed, {speed}" } else { "At {speed}" }
   runs_dry = "{at_speed}, the hopper will be empty in {given.empty_in_s} s"
   below_reserve = "{at_speed}, the hopper will be below its reserve."
-  match given.pace.outlook {
+  match given.choice.pace.outlook {
     :keeps_reserve => "Pave at {speed}."
     :below_reserve if is_slowest => below_reserve
     :below_reserve => "{below_reserve} Going slower would empty it."
@@ -157,16 +157,16 @@ fn pace_message(config: Config, given: Advice) -> Text {
 }
 
 // These sentences follow the pace's, each with a space before it.
-fn limit_message(config: Config, reading: Reading, given: Advice) -> Text {
-  if not given.is_held_down() { return "" }
+fn limit_message(config: Config, reading: Reading, choice: Choice) -> Text {
+  if not choice.is_held_down() { return "" }
 
-  caution = match given.pace.outlook {
-    _ if given.pace.speed == reading.fastest_allowed(config) => ""
+  caution = match choice.pace.outlook {
+    _ if choice.pace.speed == reading.fastest_allowed(config) => ""
     :keeps_reserve | :below_reserve => ", and going right up to it would leave too little mix"
     :runs_dry | :no_load_coming => ", and going right up to it wouldn't make the mix last longer"
   }
 
-  " The limit set the speed{caution}. Without it, the advice would be {given.unlimited.speed} m/min."
+  " The limit set the speed{caution}. Without it, the advice would be {choice.unlimited.speed} m/min."
 }
 
 fn queue_message(given: Advice) -> Text {
@@ -278,8 +278,8 @@ spec fn has_accepted(report: HopperReport, before: Convoy, after: Convoy, now: M
 
 // This leaves out the message, whose wording is only tested.
 spec fn conveys(sent: AdviceReply, given: Advice) -> Bool {
-  sent.status == given.pace.outlook
-    and sent.m_per_min == given.pace.speed
+  sent.status == given.choice.pace.outlook
+    and sent.m_per_min == given.choice.pace.speed
     and sent.empty_in_s == given.empty_in_s
     and sent.on_site_kg == given.on_site_kg
     and sent.counted == given.counted.map(report => report.load)
