@@ -5,44 +5,21 @@ import ./config { Config, Speed, TipAtKg }
 import ./convoy { Convoy }
 import ./hopper { Reading }
 import ./line { Line, is_celsius_at }
-import ./load { LoadId, Report, max_loads }
+import ./load { Report, max_loads }
 import ./pace { Arrival, Choice, Pace, Supply }
 import ./planning { Site, Tip }
-import ./screening { Exclusion, is_first_reason, is_usable }
+import ./roster { Roster, accounts_for_loads, is_queued, usable_loads }
+import ./screening { is_usable }
 import ./turns { Turn, has_turn }
 import ./units { OnSiteKg, Second, is_ready_second, parts_per_kg, rate_at, ready_second }
-
-pub data Excluded { load: LoadId, reason: Exclusion }
 
 pub data Advice {
   choice: Choice,
   empty_in_s: Int,
   on_site_kg: OnSiteKg,
-  counted: List<Report>,
-  excluded: List<Excluded>,
+  loads: Roster,
   queue: List<Tip>?,           // none unless the config has `tip_at_kg`
   soonest_tip_s: Int? = none,  // none unless a delayed reading puts it before the first turn
-}
-
-// The overdue load that was due last, which is the likeliest to have just arrived.
-pub fn Advice.last_overdue(self, convoy: Convoy) -> Report? {
-  claim if result is some(named) {
-    @excluded.has(Excluded { load: named.load, reason: :overdue })
-      and convoy.reports.get(named.load) == named
-  }
-
-  claim every entry in @excluded {
-    if entry.reason is :overdue and convoy.reports.get(entry.load) is some(other) {
-      result is some(named)
-        and (other.arrival < named.arrival
-          or (other.arrival == named.arrival and named.load <= other.load))
-    }
-  }
-
-  @excluded
-    .filter(entry => entry.reason is :overdue)
-    .filter_map(entry => convoy.reports.get(entry.load))
-    .min_by(report => (-report.arrival.micros(), report.load[..]))
 }
 
 pub fn advise(config: Config, convoy: Convoy, reading: Reading, now: Moment) -> Advice {
@@ -57,32 +34,27 @@ pub fn advise(config: Config, convoy: Convoy, reading: Reading, now: Moment) -> 
   }
 
   // Whatever times a truck gives, its load is on site only if its newest report says so.
-  claim result.on_site_kg <= reading.kg + waiting_kg(result.counted)
+  claim result.on_site_kg <= reading.kg + waiting_kg(result.loads.counted)
 
-  var usable = List<Report>(), excluded = List<Excluded>()
-  for id, report in convoy.reports {
-    invariant every done in excluded { not _rest.has(done.load) }
-
-    if screening.exclusion(config, report, now) is some(reason) {
-      excluded.push(Excluded { load: id, reason })
-    } else {
-      usable.push(report)
-    }
-  }
-
-  prove usable == usable_loads(config, convoy, now)
-  prove accounts_for_loads(usable, excluded, config, convoy, now)
+  screened = roster.screen(config, convoy, now)
   if config.tip_at_kg is some(tip_at_kg) {
-    given = plan_queue(config, tip_at_kg, reading, usable, excluded, now)
-    proof cooled_loads_are_named(given, usable, excluded, config, convoy, now)
+    given = plan_queue(config, tip_at_kg, reading, screened, now)
+    proof roster.cooled_loads_are_named(
+      given.loads,
+      screened,
+      given.queue else [],
+      config,
+      convoy,
+      now,
+    )
     return given
   }
 
-  supply = supply_from(config, reading, usable, now)
+  supply = supply_from(config, reading, screened.counted, now)
   choice = pace.choose(config, supply, reading.fastest_allowed(config))
   empty_in_s = pace.seconds_until_empty(config, supply, choice.pace.speed)
   on_site_kg = supply.on_site_kg
-  Advice { choice, empty_in_s, on_site_kg, counted: usable, excluded, queue: none }
+  Advice { choice, empty_in_s, on_site_kg, loads: screened, queue: none }
 }
 
 // Only the loads that get a turn at the advised speed count.
@@ -90,28 +62,27 @@ fn plan_queue(
   config: Config,
   tip_at_kg: TipAtKg,
   reading: Reading,
-  usable: [Report],
-  unusable: [Excluded],
+  screened: Roster,
   now: Moment,
 ) -> Advice {
-  proved require usable.size <= max_loads and unusable.size <= max_loads
-  proved require usable.all_distinct(report => report.load)
-  proved require every report in usable { is_usable(config, report, now) }
+  proved require screened.counted.size <= max_loads and screened.excluded.size <= max_loads
+  proved require screened.counted.all_distinct(report => report.load)
+  proved require every report in screened.counted { is_usable(config, report, now) }
   proved require not screening.is_stale(config, reading.at, now)
   proved require config.tip_at_kg == tip_at_kg
-  claim splits(result, usable, unusable)
-  claim is_planned(result, config, usable, reading, now)
+  claim result.queue is some(tips) and roster.splits(result.loads, screened, tips)
+  claim is_planned(result, config, screened.counted, reading, now)
   claim heeds_limit(result.choice, config, reading)
   claim tells_soonest_tip(result, config, reading, now)
   claim any supply: Supply {
-    is_supply_of(supply, config, reading, result.counted, now)
+    is_supply_of(supply, config, reading, result.loads.counted, now)
       and follows_from(result, config, supply)
   }
 
-  claim result.on_site_kg <= reading.kg + waiting_kg(result.counted)
+  claim result.on_site_kg <= reading.kg + waiting_kg(result.loads.counted)
 
   site = Site {
-    line: Line.of(config, usable, now),
+    line: Line.of(config, screened.counted, now),
     hopper_kg: reading.kg,
     tip_at_kg,
     allowance_kg: reading.kg_laid_since(config, now),
@@ -119,28 +90,25 @@ fn plan_queue(
 
   choice = planning.choose(config, site, reading.fastest_allowed(config))
   queue = planning.queue_at(config, site, choice.pace.speed, now)
-  counted = usable.filter(report => is_in(queue, report))
-  cooled = usable
-    .filter(report => not is_in(queue, report))
-    .map(report => Excluded { load: report.load, reason: :cools_in_queue })
-
-  supply = supply_from(config, reading, counted, now)
-  prove is_site_of(site, config, usable, reading, now)
-  proof queue_has_counted_loads(queue, config, site, choice.pace.speed, usable, now)
-  proof counted_loads_meet_outlook(choice.pace, queue, supply, config, site, usable, reading, now)
+  loads = screened.after_queue(queue)
+  supply = supply_from(config, reading, loads.counted, now)
+  prove is_site_of(site, config, screened.counted, reading, now)
+  proof queue_has_counted_loads(queue, config, site, choice.pace.speed, screened.counted, now)
+  proof counted_loads_meet_outlook(
+    choice.pace, queue, supply, config, site, screened.counted, reading, now,
+  )
   empty_in_s = pace.seconds_until_empty(config, supply, choice.pace.speed)
   proof counted_loads_last_as_planned(
-    empty_in_s, queue, supply, config, site, choice.pace.speed, usable, reading, now,
+    empty_in_s, queue, supply, config, site, choice.pace.speed, screened.counted, reading, now,
   )
   on_site_kg = supply.on_site_kg
-  soonest_s = soonest_tip(config, tip_at_kg, reading, counted, choice.pace.speed, now)
+  soonest_s = soonest_tip(config, tip_at_kg, reading, loads.counted, choice.pace.speed, now)
   is_early = soonest_s is some(second) and queue.first() is some(next) and second < next.tip_in_s
   Advice {
     choice,
     empty_in_s,
     on_site_kg,
-    counted,
-    excluded: unusable + cooled,
+    loads,
     queue,
     soonest_tip_s: if is_early and now - reading.at >= 1s { soonest_s } else { none },
   }
@@ -171,12 +139,6 @@ fn soonest_tip(
   excess_kg = reading.kg - reading.kg_laid_since(config, now) - tip_at_kg
   room_s = (excess_kg * parts_per_kg).ceil_div(rate_at(config, speed))
   max(room_s, there_s)
-}
-
-fn is_in(queue: [Tip], report: Report) -> Bool {
-  claim result == is_queued(report, queue)
-
-  queue.any(tip => tip.load == report.load)
 }
 
 // Each load is either on site or on its way.
@@ -215,7 +177,7 @@ pub proof fn is_never_caught_short(
   claim is_as_promised(given, config, reading, now, later)
 
   prove every supply: Supply {
-    if is_supply_of(supply, config, reading, given.counted, now)
+    if is_supply_of(supply, config, reading, given.loads.counted, now)
         and follows_from(given, config, supply) {
       is_as_promised(given, config, reading, now, later)
     }
@@ -239,7 +201,8 @@ pub proof fn is_never_told_too_late(
 
   spec paved = config.max_m_per_min.units * (now.micros() - reading.at.micros())
     + given.choice.pace.speed.units * second * 1_000_000
-  claim if config.tip_at_kg is some(tip_at_kg) and is_truck_there(given.counted, now, second) {
+  claim if config.tip_at_kg is some(tip_at_kg)
+      and is_truck_there(given.loads.counted, now, second) {
     reading.kg * specks_per_kg - paved * config.kg_per_m.units > tip_at_kg * specks_per_kg
   }
 }
@@ -253,15 +216,15 @@ proof fn schedule_is_cautious(
   now: Moment,
   later: Moment,
 ) {
-  require every report in given.counted { is_usable(config, report, now) }
-  require is_supply_of(supply, config, reading, given.counted, now)
+  require every report in given.loads.counted { is_usable(config, report, now) }
+  require is_supply_of(supply, config, reading, given.loads.counted, now)
   require pace.is_met(given.choice.pace, config, supply)
   require is_awaiting_load(given, now, later)
   claim is_as_promised(given, config, reading, now, later)
 
   spec ahead = later.micros() - now.micros()
   spec second = ahead.ceil_div(1_000_000)
-  spec coming = given.counted.filter(report => not report.waiting)
+  spec coming = given.loads.counted.filter(report => not report.waiting)
   spec laid = reading.kg_laid_since(config, now)
   spec rate = given.choice.pace.speed.units * config.kg_per_m.units
   pace.holds_at_every_second(config, supply, given.choice.pace, second)
@@ -274,13 +237,14 @@ proof fn schedule_is_cautious(
   if given.choice.pace.outlook is not :runs_dry {
     // There's mix on site, so all of the allowance for the reading's age was taken off.
     prove supply.on_site_kg > 0
-    prove supply.on_site_kg + laid == reading.kg + waiting_kg(given.counted)
+    prove supply.on_site_kg + laid == reading.kg + waiting_kg(given.loads.counted)
 
     // Each load that has come was waiting, or has arrived from the road.
-    prove arrived_kg(given.counted, now, later)
-      == waiting_kg(given.counted)
+    prove arrived_kg(given.loads.counted, now, later)
+      == waiting_kg(given.loads.counted)
         + coming.sum(report => if report.arrival < later { Int(report.kg) } else { 0 })
-    prove supply.delivered(second) + laid <= reading.kg + arrived_kg(given.counted, now, later)
+    prove supply.delivered(second) + laid
+      <= reading.kg + arrived_kg(given.loads.counted, now, later)
     prove rate * ahead <= rate * second * 1_000_000
   }
 }
@@ -294,7 +258,7 @@ pub spec fn is_right(
   reading: Reading,
   now: Moment,
 ) -> Bool {
-  accounts_for_loads(given.counted, given.excluded, config, convoy, now)
+  accounts_for_loads(given.loads, config, convoy, now)
     and heeds_limit(given.choice, config, reading)
     and (if config.tip_at_kg is none {
       given.queue is none and is_only_slowed(given.choice, config, reading)
@@ -302,7 +266,7 @@ pub spec fn is_right(
       is_planned(given, config, usable_loads(config, convoy, now), reading, now)
     })
     and any supply: Supply {
-      is_supply_of(supply, config, reading, given.counted, now)
+      is_supply_of(supply, config, reading, given.loads.counted, now)
         and follows_from(given, config, supply)
     }
 }
@@ -321,48 +285,11 @@ spec fn is_only_slowed(choice: Choice, config: Config, reading: Reading) -> Bool
     or (choice.pace.outlook == choice.unlimited.outlook and choice.pace.speed == limit)
 }
 
-// Every load is in one list, once. It's counted by its newest report if that's usable, and is
-// otherwise excluded for its first fault. Only a plan can exclude a usable load.
-spec fn accounts_for_loads(
-  counted: [Report],
-  excluded: [Excluded],
-  config: Config,
-  convoy: Convoy,
-  now: Moment,
-) -> Bool {
-  are_usable = every report in counted {
-    convoy.reports.get(report.load) == report and is_usable(config, report, now)
-  }
-
-  have_reasons = every entry in excluded {
-    convoy.reports.get(entry.load) is some(report)
-      and if entry.reason is :cools_in_queue {
-        config.tip_at_kg is not none and is_usable(config, report, now)
-      } else {
-        is_first_reason(entry.reason, config, report, now)
-      }
-  }
-
-  are_all_named = every id, report in convoy.reports {
-    counted.has(report) or any entry in excluded { entry.load == id }
-  }
-
-  are_usable
-    and have_reasons
-    and are_all_named
-    and counted.all_distinct(report => report.load)
-    and excluded.all_distinct(entry => entry.load)
-}
-
 spec fn follows_from(given: Advice, config: Config, supply: Supply) -> Bool {
   (config.tip_at_kg is not none or pace.is_right(given.choice.unlimited, config, supply))
     and pace.is_met(given.choice.pace, config, supply)
     and pace.lasts_for(given.empty_in_s, config, supply, given.choice.pace.speed)
     and given.on_site_kg == supply.on_site_kg
-}
-
-spec fn usable_loads(config: Config, convoy: Convoy, now: Moment) -> [Report] {
-  convoy.reports.values().filter(report => is_usable(config, report, now))
 }
 
 // The pace is the best of the allowed speeds' plans, and the queue is its plan.
@@ -374,7 +301,7 @@ spec fn is_planned(
   now: Moment,
 ) -> Bool {
   given.queue is some(queue)
-    and gives_each_a_turn(queue, given.counted, config, now)
+    and gives_each_a_turn(queue, given.loads.counted, config, now)
     and any site: Site {
       is_site_of(site, config, usable, reading, now)
         and planning.is_best_up_to(given.choice.pace, config, site, reading.fastest_allowed(config))
@@ -422,7 +349,7 @@ spec fn tells_soonest_tip(given: Advice, config: Config, reading: Reading, now: 
 
   (if given.soonest_tip_s is some(soonest) { 0 <= soonest < next.tip_in_s })
     and every second in 0..next.tip_in_s {
-      may_have_to_tip(second, config, reading, given.counted, given.choice.pace.speed, now)
+      may_have_to_tip(second, config, reading, given.loads.counted, given.choice.pace.speed, now)
         == (given.soonest_tip_s is some(soonest) and soonest <= second)
     }
 }
@@ -450,20 +377,6 @@ spec fn is_truck_there(counted: [Report], now: Moment, second: Int) -> Bool {
   }
 }
 
-spec fn is_queued(report: Report, queue: [Tip]) -> Bool {
-  any tip in queue { tip.load == report.load }
-}
-
-// The usable loads that are in the queue are counted, and the others are added to the excluded.
-spec fn splits(given: Advice, usable: [Report], unusable: [Excluded]) -> Bool {
-  given.queue is some(queue)
-    and given.counted == usable.filter(report => is_queued(report, queue))
-    and given.excluded
-      == unusable + usable
-        .filter(report => not is_queued(report, queue))
-        .map(report => Excluded { load: report.load, reason: :cools_in_queue })
-}
-
 // Each load that's on its way has an arrival of its own, with its own weight and time.
 spec fn is_supply_of(
   supply: Supply,
@@ -489,7 +402,7 @@ spec fn waiting_kg(loads: [Report]) -> Int {
 
 // Whether this moment is between now and the last counted load's arrival.
 spec fn is_awaiting_load(given: Advice, now: Moment, later: Moment) -> Bool {
-  any report in given.counted { not report.waiting and now <= later <= report.arrival }
+  any report in given.loads.counted { not report.waiting and now <= later <= report.arrival }
 }
 
 // There's mix left unless the crew was told that it would run dry, and the reserve is whole unless
@@ -522,7 +435,7 @@ spec fn mix_left(
 ) -> Int {
   paved = config.max_m_per_min.units * max(now.micros() - reading.at.micros(), 0)
     + given.choice.pace.speed.units * (later.micros() - now.micros())
-  (reading.kg + arrived_kg(given.counted, now, later)) * specks_per_kg
+  (reading.kg + arrived_kg(given.loads.counted, now, later)) * specks_per_kg
     - paved * config.kg_per_m.units
 }
 

@@ -1,5 +1,6 @@
 import ./config { MetresPerMinute }
 import ./load { Degrees }
+import ./roster { Excluded }
 import ./samples { job, noon }
 
 fn advice_for(reports: [Report], reading: Reading = Reading { at: noon, kg: 10_000 }) -> Advice {
@@ -19,8 +20,8 @@ test "stale and cold loads are named, and don't raise the speed" {
     good,
   ])
   expect advice.choice.pace.speed == 2
-  expect advice.counted == [good]
-  expect advice.excluded
+  expect advice.loads.counted == [good]
+  expect advice.loads.excluded
     == [Excluded { load: "old", reason: :stale }, Excluded { load: "cold", reason: :too_cold }]
 }
 
@@ -91,7 +92,9 @@ test "a crew that tips by the queue doesn't run dry unwarned" (
   rate = advice.choice.pace.speed.units
   floor = if advice.choice.pace.outlook is :keeps_reserve { 2000 * 15 - rate } else { 0 }
   var level = reading.kg * 15, second = 0
-  while advice.counted.any(report => not report.waiting and report.arrival > noon + 1s * second) {
+  while advice.loads.counted.any(
+    report => not report.waiting and report.arrival > noon + 1s * second
+  ) {
     for tip in queue.filter(tip => tip.tip_in_s == second) {
       expect level <= tip_at_kg * 15
       report = convoy.reports.get(tip.load) else panic("the load was reported")

@@ -1,12 +1,13 @@
 // The messages. Each datagram is one JSON object, whose "type" says what it is.
 import json { Json }
-import ./advice { Advice, Excluded }
+import ./advice { Advice }
 import ./config { Config, MetresPerMinute, Speed }
 import ./convoy { Convoy, Receipt, Refusal, has_noted_hopper, has_noted_load }
 import ./hopper { HopperKg, Reading }
 import ./load { LoadId, Report }
 import ./pace { Choice, Outlook }
 import ./planning { Tip }
+import ./roster { Excluded }
 import ./screening
 import ./units { OnSiteKg }
 
@@ -134,8 +135,8 @@ fn advice_reply(
       + overdue_message(convoy, given),
     empty_in_s: given.empty_in_s,
     on_site_kg: given.on_site_kg,
-    counted: given.counted.map(report => report.load),
-    excluded: given.excluded,
+    counted: given.loads.counted.map(report => report.load),
+    excluded: given.loads.excluded,
     queue: given.queue,
   }
 }
@@ -181,7 +182,7 @@ fn queue_message(given: Advice) -> Text {
     message.add(" Tip as soon as there's room.")
   }
 
-  cooled = given.excluded.count(entry => entry.reason is :cools_in_queue)
+  cooled = given.loads.excluded.count(entry => entry.reason is :cools_in_queue)
   if cooled > 0 {
     message.add(" At this speed, {cooled.with_noun("load", "loads")} will cool in the queue.")
   }
@@ -190,8 +191,8 @@ fn queue_message(given: Advice) -> Text {
 }
 
 fn overdue_message(convoy: Convoy, given: Advice) -> Text {
-  report = given.last_overdue(convoy) else return ""
-  " Load {report.load} is overdue. Ask its truck to report again."
+  id = given.loads.last_overdue(convoy) else return ""
+  " Load {id} is overdue. Ask its truck to report again."
 }
 
 data Envelope { kind: Text }
@@ -282,7 +283,7 @@ spec fn conveys(sent: AdviceReply, given: Advice) -> Bool {
     and sent.m_per_min == given.choice.pace.speed
     and sent.empty_in_s == given.empty_in_s
     and sent.on_site_kg == given.on_site_kg
-    and sent.counted == given.counted.map(report => report.load)
-    and sent.excluded == given.excluded
+    and sent.counted == given.loads.counted.map(report => report.load)
+    and sent.excluded == given.loads.excluded
     and sent.queue == given.queue
 }

@@ -1,39 +1,6 @@
 // Lemmas that carry a plan, which is about ranked trucks, back to the reports.
 part of advice
 
-// Moving the loads with no turn to the excluded leaves every load in one list, once.
-proof fn cooled_loads_are_named(
-  given: Advice,
-  usable: [Report],
-  unusable: [Excluded],
-  config: Config,
-  convoy: Convoy,
-  now: Moment,
-) {
-  require accounts_for_loads(usable, unusable, config, convoy, now)
-  require every entry in unusable { entry.reason is not :cools_in_queue }
-  require splits(given, usable, unusable) and config.tip_at_kg is not none
-  claim accounts_for_loads(given.counted, given.excluded, config, convoy, now)
-
-  if given.queue is some(queue) {
-    spec cooled = usable.filter(report => not is_queued(report, queue))
-    spec named = cooled.map(report => Excluded { load: report.load, reason: :cools_in_queue })
-    prove cooled.all_distinct(report => report.load)
-    prove named.all_distinct(entry => entry.load)
-    prove every entry in named {
-      entry.reason is :cools_in_queue
-        and convoy.reports.get(entry.load) is some(report)
-        and is_usable(config, report, now)
-    }
-
-    prove every report in usable {
-      given.counted.has(report) or any entry in given.excluded { entry.load == report.load }
-    }
-
-    prove given.excluded.all_distinct(entry => entry.load)
-  }
-}
-
 // Ids are distinct, so the queue's ids pick out just the trucks that have turns.
 proof fn ids_match_turns(
   queue: [Tip],
