@@ -10,8 +10,9 @@ import ./pace { Arrival, Choice, Pace, Supply }
 import ./planning { Site, Tip }
 import ./roster { Roster, accounts_for_loads, is_queued, usable_loads }
 import ./screening { is_usable }
+import ./soonest_tip { is_truck_there }
 import ./turns { Turn, has_turn }
-import ./units { OnSiteKg, Second, is_ready_second, parts_per_kg, rate_at, ready_second }
+import ./units { OnSiteKg, Second, is_ready_second, parts_per_kg, ready_second }
 
 pub data Advice {
   choice: Choice,
@@ -102,43 +103,17 @@ fn plan_queue(
     empty_in_s, queue, supply, config, site, choice.pace.speed, screened.counted, reading, now,
   )
   on_site_kg = supply.on_site_kg
-  soonest_s = soonest_tip(config, tip_at_kg, reading, loads.counted, choice.pace.speed, now)
-  is_early = soonest_s is some(second) and queue.first() is some(next) and second < next.tip_in_s
+  first_turn_s = queue.first()?.tip_in_s
   Advice {
     choice,
     empty_in_s,
     on_site_kg,
     loads,
     queue,
-    soonest_tip_s: if is_early and now - reading.at >= 1s { soonest_s } else { none },
+    soonest_tip_s: soonest_tip.find(
+      config, reading, loads.counted, choice.pace.speed, first_turn_s, now,
+    ),
   }
-}
-
-// The first second at which a counted truck is there, and the hopper may have room for it. Unlike
-// a plan, this allows for the reading's age.
-fn soonest_tip(
-  config: Config,
-  tip_at_kg: TipAtKg,
-  reading: Reading,
-  counted: [Report],
-  speed: Speed,
-  now: Moment,
-) -> Int? {
-  proved require every report in counted { is_usable(config, report, now) }
-  proved require not screening.is_stale(config, reading.at, now)
-  proved require config.tip_at_kg == tip_at_kg
-  claim if result is some(soonest) { soonest >= 0 }
-  claim every second: Int {
-    if second >= 0 {
-      may_have_to_tip(second, config, reading, counted, speed, now)
-        == (result is some(soonest) and soonest <= second)
-    }
-  }
-
-  there_s = try counted.map(report => ready_second(report, now)).min()
-  excess_kg = reading.kg - reading.kg_laid_since(config, now) - tip_at_kg
-  room_s = (excess_kg * parts_per_kg).ceil_div(rate_at(config, speed))
-  max(room_s, there_s)
 }
 
 // Each load is either on site or on its way.
@@ -342,39 +317,10 @@ spec fn is_fit_turn(tip: Tip, report: Report, config: Config, now: Moment) -> Bo
     and tip.celsius >= config.min_celsius
 }
 
-// The soonest tip is given just when the reading is a second old, and it's before the first turn.
 spec fn tells_soonest_tip(given: Advice, config: Config, reading: Reading, now: Moment) -> Bool {
-  next = given.queue?.first() else return given.soonest_tip_s is none
-  if now - reading.at < 1s { return given.soonest_tip_s is none }
-
-  (if given.soonest_tip_s is some(soonest) { 0 <= soonest < next.tip_in_s })
-    and every second in 0..next.tip_in_s {
-      may_have_to_tip(second, config, reading, given.loads.counted, given.choice.pace.speed, now)
-        == (given.soonest_tip_s is some(soonest) and soonest <= second)
-    }
-}
-
-// A truck is there, and the reading, less its allowance and what's been laid, leaves room for it.
-spec fn may_have_to_tip(
-  second: Int,
-  config: Config,
-  reading: Reading,
-  counted: [Report],
-  speed: Speed,
-  now: Moment,
-) -> Bool {
-  config.tip_at_kg is some(tip_at_kg)
-    and not screening.is_stale(config, reading.at, now)
-    and is_truck_there(counted, now, second)
-    and (reading.kg - reading.kg_laid_since(config, now)) * parts_per_kg
-        - speed.units * config.kg_per_m.units * second
-      <= tip_at_kg * parts_per_kg
-}
-
-spec fn is_truck_there(counted: [Report], now: Moment, second: Int) -> Bool {
-  any report in counted {
-    report.waiting or (report.arrival - now).micros() <= second * 1_000_000
-  }
+  (speed, first_turn_s) = (given.choice.pace.speed, given.queue?.first()?.tip_in_s)
+  counted = given.loads.counted
+  soonest_tip.is_right(given.soonest_tip_s, config, reading, counted, speed, first_turn_s, now)
 }
 
 // Each load that's on its way has an arrival of its own, with its own weight and time.
