@@ -19,8 +19,8 @@ pub data Advice {
   empty_in_s: Int,
   on_site_kg: OnSiteKg,
   loads: Roster,
-  queue: List<Tip>?,           // none unless the config has `tip_at_kg`
-  soonest_tip_s: Int? = none,  // none unless a delayed reading puts it before the first turn
+  queue: List<Tip>?,    // none unless the config has `tip_at_kg`
+  soonest_tip_s: Int?,  // none unless a delayed reading puts it before the first turn
 }
 
 pub fn advise(config: Config, convoy: Convoy, reading: Reading, now: Moment) -> Advice {
@@ -37,83 +37,63 @@ pub fn advise(config: Config, convoy: Convoy, reading: Reading, now: Moment) -> 
   // Whatever times a truck gives, its load is on site only if its newest report says so.
   claim result.on_site_kg <= reading.kg + waiting_kg(result.loads.counted)
 
-  screened = roster.screen(config, convoy, now)
-  if config.tip_at_kg is some(tip_at_kg) {
-    given = plan_queue(config, tip_at_kg, reading, screened, now)
-    proof roster.cooled_loads_are_named(
-      given.loads,
-      screened,
-      given.queue else [],
-      config,
-      convoy,
-      now,
-    )
-    return given
+  var loads = roster.screen(config, convoy, now)
+  spec screened = loads
+  plan = plan_queue(config, reading, loads.counted, now)
+  if plan is some(made) {
+    loads.exclude_unqueued(made.queue)
+    proof roster.cooled_loads_are_named(loads, screened, made.queue, config, convoy, now)
   }
 
-  supply = supply_from(config, reading, screened.counted, now)
-  choice = pace.choose(config, supply, reading.fastest_allowed(config))
-  empty_in_s = pace.seconds_until_empty(config, supply, choice.pace.speed)
-  on_site_kg = supply.on_site_kg
-  Advice { choice, empty_in_s, on_site_kg, loads: screened, queue: none }
+  supply = supply_from(config, reading, loads.counted, now)
+  choice = plan?.choice else pace.choose(config, supply, reading.fastest_allowed(config))
+
+  speed = choice.pace.speed
+  empty_in_s = pace.seconds_until_empty(config, supply, speed)
+  first_turn_s = plan?.queue.first()?.tip_in_s
+  soonest_tip_s = soonest_tip.find(config, reading, loads.counted, speed, first_turn_s, now)
+  if plan is some(made) {
+    proof counted_loads_follow_plan(
+      made, empty_in_s, supply, config, screened.counted, reading, now,
+    )
+  }
+
+  Advice {
+    choice,
+    empty_in_s,
+    on_site_kg: supply.on_site_kg,
+    loads,
+    queue: plan?.queue,
+    soonest_tip_s,
+  }
 }
 
-// Only the loads that get a turn at the advised speed count.
-fn plan_queue(
-  config: Config,
-  tip_at_kg: TipAtKg,
-  reading: Reading,
-  screened: Roster,
-  now: Moment,
-) -> Advice {
-  proved require screened.counted.size <= max_loads and screened.excluded.size <= max_loads
-  proved require screened.counted.all_distinct(report => report.load)
-  proved require every report in screened.counted { is_usable(config, report, now) }
+// The speed that planning chose, and the turns at that speed.
+data Plan { choice: Choice, queue: List<Tip> }
+
+// Returns none for a job without `tip_at_kg`.
+fn plan_queue(config: Config, reading: Reading, usable: [Report], now: Moment) -> Plan? {
+  proved require usable.size <= max_loads
+  proved require every report in usable { is_usable(config, report, now) }
   proved require not screening.is_stale(config, reading.at, now)
-  proved require config.tip_at_kg == tip_at_kg
-  claim result.queue is some(tips) and roster.splits(result.loads, screened, tips)
-  claim is_planned(result, config, screened.counted, reading, now)
-  claim heeds_limit(result.choice, config, reading)
-  claim tells_soonest_tip(result, config, reading, now)
-  claim any supply: Supply {
-    is_supply_of(supply, config, reading, result.loads.counted, now)
-      and follows_from(result, config, supply)
+  claim (result is none) == (config.tip_at_kg is none)
+  claim if result is some(plan) {
+    heeds_limit(plan.choice, config, reading) and any site: Site {
+      is_site_of(site, config, usable, reading, now)
+        and is_best_plan(plan.choice, plan.queue, config, site, reading, now)
+    }
   }
 
-  claim result.on_site_kg <= reading.kg + waiting_kg(result.loads.counted)
-
+  tip_at_kg = try config.tip_at_kg
   site = Site {
-    line: Line.of(config, screened.counted, now),
+    line: Line.of(config, usable, now),
     hopper_kg: reading.kg,
     tip_at_kg,
     allowance_kg: reading.kg_laid_since(config, now),
   }
 
   choice = planning.choose(config, site, reading.fastest_allowed(config))
-  queue = planning.queue_at(config, site, choice.pace.speed, now)
-  loads = screened.after_queue(queue)
-  supply = supply_from(config, reading, loads.counted, now)
-  prove is_site_of(site, config, screened.counted, reading, now)
-  proof queue_has_counted_loads(queue, config, site, choice.pace.speed, screened.counted, now)
-  proof counted_loads_meet_outlook(
-    choice.pace, queue, supply, config, site, screened.counted, reading, now,
-  )
-  empty_in_s = pace.seconds_until_empty(config, supply, choice.pace.speed)
-  proof counted_loads_last_as_planned(
-    empty_in_s, queue, supply, config, site, choice.pace.speed, screened.counted, reading, now,
-  )
-  on_site_kg = supply.on_site_kg
-  first_turn_s = queue.first()?.tip_in_s
-  Advice {
-    choice,
-    empty_in_s,
-    on_site_kg,
-    loads,
-    queue,
-    soonest_tip_s: soonest_tip.find(
-      config, reading, loads.counted, choice.pace.speed, first_turn_s, now,
-    ),
-  }
+  Plan { choice, queue: planning.queue_at(config, site, choice.pace.speed, now) }
 }
 
 // Each load is either on site or on its way.
@@ -267,7 +247,7 @@ spec fn follows_from(given: Advice, config: Config, supply: Supply) -> Bool {
     and given.on_site_kg == supply.on_site_kg
 }
 
-// The pace is the best of the allowed speeds' plans, and the queue is its plan.
+// The advice has the best plan, and its counted loads and `empty_in_s` are that plan's.
 spec fn is_planned(
   given: Advice,
   config: Config,
@@ -279,11 +259,23 @@ spec fn is_planned(
     and gives_each_a_turn(queue, given.loads.counted, config, now)
     and any site: Site {
       is_site_of(site, config, usable, reading, now)
-        and planning.is_best_up_to(given.choice.pace, config, site, reading.fastest_allowed(config))
-        and planning.is_best_up_to(given.choice.unlimited, config, site, config.max_m_per_min)
-        and planning.is_queue_at(queue, config, site, given.choice.pace.speed, now)
+        and is_best_plan(given.choice, queue, config, site, reading, now)
         and planning.lasts_for(given.empty_in_s, config, site, given.choice.pace.speed)
     }
+}
+
+// The pace is the best of the allowed speeds' plans, and the queue is its plan.
+spec fn is_best_plan(
+  choice: Choice,
+  queue: [Tip],
+  config: Config,
+  site: Site,
+  reading: Reading,
+  now: Moment,
+) -> Bool {
+  planning.is_best_up_to(choice.pace, config, site, reading.fastest_allowed(config))
+    and planning.is_best_up_to(choice.unlimited, config, site, config.max_m_per_min)
+    and planning.is_queue_at(queue, config, site, choice.pace.speed, now)
 }
 
 spec fn is_site_of(

@@ -32,14 +32,15 @@ pub fn screen(config: Config, convoy: Convoy, now: Moment) -> Roster {
 }
 
 // Only the loads that have a turn in this queue still count.
-pub fn Roster.after_queue(self, queue: [Tip]) -> Roster {
+pub fn Roster.exclude_unqueued(edit self, queue: [Tip]) {
   proved require @counted.size <= max_loads and @excluded.size <= max_loads
-  claim splits(result, self, queue)
+  claim splits(self, old self, queue)
 
   cooled = @counted
     .filter(report => not is_in(queue, report))
     .map(report => Excluded { load: report.load, reason: :cools_in_queue })
-  Roster { counted: @counted.filter(report => is_in(queue, report)), excluded: @excluded + cooled }
+  @excluded.append(cooled)
+  @counted.retain(report => is_in(queue, report))
 }
 
 fn is_in(queue: [Tip], report: Report) -> Bool {

@@ -1,6 +1,51 @@
 // Lemmas that carry a plan, which is about ranked trucks, back to the reports.
 part of advice
 
+// What the plan promises is true of the loads that are in its queue.
+proof fn counted_loads_follow_plan(
+  plan: Plan,
+  empty_in_s: Int,
+  supply: Supply,
+  config: Config,
+  usable: [Report],
+  reading: Reading,
+  now: Moment,
+) {
+  spec chosen = plan.choice.pace
+  spec queue = plan.queue
+  spec counted = usable.filter(report => is_queued(report, queue))
+
+  require usable.all_distinct(report => report.load)
+  require is_supply_of(supply, config, reading, counted, now)
+  require pace.lasts_for(empty_in_s, config, supply, chosen.speed)
+  require any site: Site {
+    is_site_of(site, config, usable, reading, now)
+      and is_best_plan(plan.choice, queue, config, site, reading, now)
+  }
+
+  claim gives_each_a_turn(queue, counted, config, now) and pace.is_met(chosen, config, supply)
+  claim any site: Site {
+    is_site_of(site, config, usable, reading, now)
+      and is_best_plan(plan.choice, queue, config, site, reading, now)
+      and planning.lasts_for(empty_in_s, config, site, chosen.speed)
+  }
+
+  prove every site: Site {
+    if is_site_of(site, config, usable, reading, now)
+        and is_best_plan(plan.choice, queue, config, site, reading, now) {
+      gives_each_a_turn(queue, counted, config, now)
+        and pace.is_met(chosen, config, supply)
+        and planning.lasts_for(empty_in_s, config, site, chosen.speed)
+    }
+  } by {
+    queue_has_counted_loads(queue, config, site, chosen.speed, usable, now)
+    counted_loads_meet_outlook(chosen, queue, supply, config, site, usable, reading, now)
+    counted_loads_last_as_planned(
+      empty_in_s, queue, supply, config, site, chosen.speed, usable, reading, now,
+    )
+  }
+}
+
 // Ids are distinct, so the queue's ids pick out just the trucks that have turns.
 proof fn ids_match_turns(
   queue: [Tip],
