@@ -5,7 +5,7 @@ import ./config { Config, Speed, TipAtKg }
 import ./convoy { Convoy }
 import ./hopper { Reading }
 import ./line { Line, is_celsius_at }
-import ./load { Report, max_loads }
+import ./load { LoadId, Report, max_loads }
 import ./pace { Arrival, Choice, Pace, Supply }
 import ./planning { Site, Tip }
 import ./roster { Roster, accounts_for_loads, is_queued, usable_loads }
@@ -19,14 +19,16 @@ pub data Advice {
   empty_in_s: Int,
   on_site_kg: OnSiteKg,
   loads: Roster,
-  queue: List<Tip>?,    // none unless the config has `tip_at_kg`
-  soonest_tip_s: Int?,  // none unless a delayed reading puts it before the first turn
+  queue: List<Tip>?,      // none unless the config has `tip_at_kg`
+  soonest_tip_s: Int?,    // none unless a delayed reading puts it before the first turn
+  last_overdue: LoadId?,  // the load that's asked to report again
 }
 
 pub fn advise(config: Config, convoy: Convoy, reading: Reading, now: Moment) -> Advice {
   require not screening.is_stale(config, reading.at, now)
   claim is_right(result, config, convoy, reading, now)
   claim tells_soonest_tip(result, config, reading, now)
+  claim roster.is_last_overdue(result.last_overdue, result.loads, convoy)
 
   // The crew is never told to go faster than they've said they can, unless nothing slower is in
   // range.
@@ -52,6 +54,7 @@ pub fn advise(config: Config, convoy: Convoy, reading: Reading, now: Moment) -> 
   empty_in_s = pace.seconds_until_empty(config, supply, speed)
   first_turn_s = plan?.queue.first()?.tip_in_s
   soonest_tip_s = soonest_tip.find(config, reading, loads.counted, speed, first_turn_s, now)
+  last_overdue = loads.last_overdue(convoy)
   if plan is some(made) {
     proof counted_loads_follow_plan(
       made, empty_in_s, supply, config, screened.counted, reading, now,
@@ -65,6 +68,7 @@ pub fn advise(config: Config, convoy: Convoy, reading: Reading, now: Moment) -> 
     loads,
     queue: plan?.queue,
     soonest_tip_s,
+    last_overdue,
   }
 }
 

@@ -113,18 +113,12 @@ fn apply(config: Config, edit convoy: Convoy, request: Request, now: Moment) -> 
       convoy.record_hopper(sent, report.tipped, now)
       reading = convoy.fresh_reading(config, now)
       given = advice.advise(config, convoy, reading, now)
-      :advice(advice_reply(config, convoy, reading, given, now))
+      :advice(advice_reply(config, reading, given, now))
     }
   }
 }
 
-fn advice_reply(
-  config: Config,
-  convoy: Convoy,
-  reading: Reading,
-  given: Advice,
-  now: Moment,
-) -> AdviceReply {
+fn advice_reply(config: Config, reading: Reading, given: Advice, now: Moment) -> AdviceReply {
   AdviceReply {
     at: now,
     status: given.choice.pace.outlook,
@@ -132,7 +126,7 @@ fn advice_reply(
     message: pace_message(config, given)
       + limit_message(config, reading, given.choice)
       + queue_message(given)
-      + overdue_message(convoy, given),
+      + overdue_message(given),
     empty_in_s: given.empty_in_s,
     on_site_kg: given.on_site_kg,
     counted: given.loads.counted.map(report => report.load),
@@ -190,8 +184,8 @@ fn queue_message(given: Advice) -> Text {
   message
 }
 
-fn overdue_message(convoy: Convoy, given: Advice) -> Text {
-  id = given.loads.last_overdue(convoy) else return ""
+fn overdue_message(given: Advice) -> Text {
+  id = given.last_overdue else return ""
   " Load {id} is overdue. Ask its truck to report again."
 }
 
