@@ -1,5 +1,47 @@
-// Lemmas that carry a plan, which is about ranked trucks, back to the reports.
+// Lemmas that carry a supply, or a plan for ranked trucks, back to the reports.
 part of advice
+
+// Every rounding leaves the schedule with less mix than there really is.
+proof fn schedule_is_cautious(
+  given: Advice,
+  config: Config,
+  supply: Supply,
+  reading: Reading,
+  now: Moment,
+  later: Moment,
+) {
+  require every report in given.loads.counted { is_usable(config, report, now) }
+  require is_supply_of(supply, config, reading, given.loads.counted, now)
+  require pace.is_met(given.choice.pace, config, supply)
+  require is_awaiting_load(given, now, later)
+  claim is_as_promised(given, config, reading, now, later)
+
+  spec ahead = later.micros() - now.micros()
+  spec second = ahead.ceil_div(1_000_000)
+  spec coming = given.loads.counted.filter(report => not report.waiting)
+  spec laid = reading.kg_laid_since(config, now)
+  spec rate = given.choice.pace.speed.units * config.kg_per_m.units
+  pace.holds_at_every_second(config, supply, given.choice.pace, second)
+  pace.holds_at_every_second(config, supply, given.choice.pace, 0)
+
+  // A load that's scheduled before this second has really come before this moment.
+  prove supply.delivered(second)
+    <= supply.on_site_kg
+      + coming.sum(report => if report.arrival < later { Int(report.kg) } else { 0 })
+  if given.choice.pace.outlook is not :runs_dry {
+    // There's mix on site, so all of the allowance for the reading's age was taken off.
+    prove supply.on_site_kg > 0
+    prove supply.on_site_kg + laid == reading.kg + waiting_kg(given.loads.counted)
+
+    // Each load that has come was waiting, or has arrived from the road.
+    prove arrived_kg(given.loads.counted, now, later)
+      == waiting_kg(given.loads.counted)
+        + coming.sum(report => if report.arrival < later { Int(report.kg) } else { 0 })
+    prove supply.delivered(second) + laid
+      <= reading.kg + arrived_kg(given.loads.counted, now, later)
+    prove rate * ahead <= rate * second * 1_000_000
+  }
+}
 
 // What the plan promises is true of the loads that are in its queue.
 proof fn counted_loads_follow_plan(
