@@ -1,7 +1,7 @@
 // Turns a hopper reading and the trucks' reports into advice.
 part proofs/advice
 
-import ./config { Config, Speed, TipAtKg }
+import ./config { Config, Speed }
 import ./convoy { Convoy }
 import ./hopper { Reading }
 import ./line { Line, is_celsius_at }

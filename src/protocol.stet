@@ -139,15 +139,15 @@ fn pace_message(config: Config, given: Advice) -> Text {
   speed = "{given.choice.pace.speed} m/min"
   is_slowest = given.choice.pace.speed == config.min_m_per_min
   at_speed = if is_slowest { "Even at the slowest speed, {speed}" } else { "At {speed}" }
-  runs_dry = "{at_speed}, the hopper will be empty in {given.empty_in_s} s"
+  will_be_empty = "{at_speed}, the hopper will be empty in {given.empty_in_s} s"
   below_reserve = "{at_speed}, the hopper will be below its reserve."
   match given.choice.pace.outlook {
     :keeps_reserve => "Pave at {speed}."
     :below_reserve if is_slowest => below_reserve
     :below_reserve => "{below_reserve} Going slower would empty it."
-    :runs_dry if is_slowest => "{runs_dry}, waiting for a load."
-    :runs_dry => "{runs_dry}, waiting for a load. Going slower would empty it sooner."
-    :no_load_coming => "No usable load is on its way. {runs_dry}."
+    :runs_dry if is_slowest => "{will_be_empty}, waiting for a load."
+    :runs_dry => "{will_be_empty}, waiting for a load. Going slower would empty it sooner."
+    :no_load_coming => "No usable load is on its way. {will_be_empty}."
   }
 }
 

@@ -141,7 +141,7 @@ def check_largest_queue_with_limit():
     assert 49.9 < advice["m_per_min"] < 50 and len(advice["queue"]) == 89, advice["m_per_min"]
     assert advice["queue"][-1]["tip_in_s"] > 534 and "limit" in advice["message"], advice["message"]
 
-    # Most speeds run dry before this load comes, so they're all planned before the limit is.
+    # Most speeds run dry before this load comes, so the search above the limit has to plan them all.
     assert report_load(0, 570)["status"] == "recorded"
     advice = planned_advice("keeps_reserve", limit_m_per_min=0.4, ahead_s=4)
     assert advice["m_per_min"] == 0.4 and "limit" in advice["message"], advice
