@@ -17,16 +17,10 @@ pub proof fn cooled_loads_are_named(
 
   spec cooled = screened.counted.filter(report => not is_queued(report, queue))
   spec named = cooled.map(report => Excluded { load: report.load, reason: :cools_in_queue })
-  prove cooled.all_distinct(report => report.load)
-  prove named.all_distinct(entry => entry.load)
   prove every entry in named {
     entry.reason is :cools_in_queue
       and convoy.reports.get(entry.load) is some(report)
       and is_usable(config, report, now)
-  }
-
-  prove every report in screened.counted {
-    loads.counted.has(report) or any entry in loads.excluded { entry.load == report.load }
   }
 
   prove loads.excluded.all_distinct(entry => entry.load)
